@@ -1,0 +1,23 @@
+# Notes
+
+## Open questions about the spec
+
+The spec is a short brief. These are the places where it is silent and the answer moves money or time, with the choice that was made.
+
+1. **Does a breakdown that the engineer hasn't accepted stop waiting pay?** Yes. The contractor's own captain logged it, so it stops pay while it's pending or disputed, until it's withdrawn. It takes no minutes from another cause until it's accepted.
+2. **Is waiting paid in a closed season?** No, since the dredger couldn't have dug. The spec only rules out extra time. Those minutes are still assigned to a cause.
+3. **Is it waiting pay *or* extra time, or can it be both?** The terms say, for the port and for the weather: either, both or neither. The contractor's own minutes earn nothing.
+4. **Does a stoppage after the deadline earn extra time?** Yes. Its minutes are added to the deadline like any others.
+5. **May an amendment be backdated?** Yes, as far as the contract's first day, and the statement then changes for those days. No statement is ever frozen as an invoice.
+6. **Does a closed season move the deadline by itself?** No. The agreed date is taken to allow for the seasons before it, and only extra time skips them.
+7. **Can a contract have several dredgers?** No. It has one, which any number of captains share.
+
+## Rules that must always hold
+
+1. Every stopped minute is assigned to exactly one cause, by the terms that were in force in that minute.
+2. The contractor earns no waiting pay while its own vessel is broken down.
+3. Extra time is earned, and used up, only in minutes when digging is allowed.
+4. A disputed or pending stoppage earns nothing, and is shown separately.
+5. Only a contract's captains log its stoppages, only its engineers accept or dispute them, and nobody decides on a stoppage that they logged.
+6. What was logged, decided or agreed is never rewritten.
+7. Nobody outside a contract, apart from the service's staff, sees or changes it.
