@@ -1,0 +1,45 @@
+// Staff enter the contracts that a port and a contractor have signed.
+import error
+import json { Json }
+import sql { Row }
+import server/db { Tx }
+import server/http { Created, Staff }
+import server/row
+import server/row_ids { Id }
+import server/verbs { Verbs }
+import ./access { Contracts }
+import ./calendar { Day, ZoneName }
+
+pub fn add_routes(edit router: http.Router<Text>) { router.change("POST /contracts", add_contract) }
+
+type Name = Text where 1 <= it.char_count() <= 200
+
+type Currency = Text
+  where it.size == 3 and it.bytes.all(b => b is 'A'..='Z'), "must be three capital letters"
+
+// The work is due by the end of `due_on`, before any extra time.
+pub data Contract is Json, Row {
+  id: Id<Contracts>,
+  name: Text,
+  currency: Text,
+  time_zone: Text,
+  starts_on: Day,
+  due_on: Day,
+}
+
+data NewContract is Json {
+  name: Name,
+  currency: Currency,
+  time_zone: ZoneName,
+  starts_on: Day,
+  due_on: Day,
+}
+
+fn add_contract(staff: Staff<Text>, edit tx: Tx, new: NewContract) -> Created<Contract> {
+  error.check(new.starts_on <= new.due_on, "due_on is before starts_on", code: "out_of_order")
+  Created(row.required(tx.execute_one<Contract>("""
+    insert into {access.contracts_for_staff(staff)} (name, currency, time_zone, starts_on, due_on)
+    values ({new.name}, {new.currency}, {new.time_zone}, {new.starts_on}, {new.due_on})
+    returning *
+    """)))
+}

@@ -1,0 +1,42 @@
+// Helpers for tests that run the real server beside an empty database, on a simulated network and
+// clock. The clock starts on 2027-03-01, just after 09:00 UTC.
+import json
+import keys { FakeKeys }
+import server/db { Schema }
+import server/scenarios { Reply, TestClient, as_user }
+import server/test_db
+import ./database
+import ./main
+
+const admin_token: Str = "the admin's token for tests"
+
+// The test database accepts any client, so its password is empty.
+pub fn test_keys() -> FakeKeys {
+  FakeKeys.with_keys([("DATABASE_URL", "".bytes), ("ADMIN_TOKEN", admin_token.bytes)])
+}
+
+pub fn with_server(scene: fn()) { test_db.run(main.main, database.Migrations.steps, scene) }
+
+fn with_token(name: Str, token: Str) -> TestClient {
+  as_user(name).with_header("authorization", "Bearer {token}")
+}
+
+pub fn admin() -> TestClient { with_token("admin", admin_token) }
+
+pub data Person { id: Int, client: TestClient }
+
+pub fn add_person(name: Str) -> Person {
+  body = json.object().put("name", name).put("role", "member").finish()
+  id = admin().post("/accounts", body).int_at("id")
+  Person { id, client: with_token(name, admin().post("/accounts/{id}/token", "").text_at("token")) }
+}
+
+pub fn contract_body(name: Str = "North channel", time_zone: Str = "UTC") -> Text {
+  json.object()
+    .put("name", name)
+    .put("currency", "USD")
+    .put("time_zone", time_zone)
+    .put("starts_on", "2027-01-01")
+    .put("due_on", "2027-03-31")
+    .finish()
+}
