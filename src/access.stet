@@ -1,13 +1,16 @@
 // Who is calling, and which rows they may reach. A statement takes each table from one of these
 // functions, so a handler can't forget whose rows it may touch.
 
+import error
 import json { Json }
 import keys
 import sql { Row }
 import server/auth
+import server/db { Tx }
 import server/http { MaybeStaff, SignedIn, Staff }
 import server/row_ids { Id }
 import server/tables
+import server/verbs
 
 // ## Callers
 
@@ -37,17 +40,59 @@ pub fn sign_in(request: http.SignInRequest, admin_token: keys.Key) -> auth.SignI
   })
 }
 
+fn account_of(caller: SignedIn<Text>) -> Int {
+  caller.id.to_int() else panic("sign_in only gives out numbers as ids")
+}
+
+// What someone does on one contract. A captain speaks for the contractor, and an engineer for the
+// port.
+pub type Post = captain | engineer
+pub Post is Json
+pub Post is Row
+
+data InContract { contract: Int }
+
+// Someone who may read the contract in the path: its captains, its engineers, and staff. To anyone
+// else it doesn't exist.
+pub check Reader { pub readonly contract: Int, pub readonly account: Int, post: Post? }
+
+pub Reader is verbs.Caller<Text> {
+  checks = ["on the contract"]
+  may_write = false
+  fn admit(take by: MaybeStaff<Text>, given: InContract, edit tx: Tx) -> Reader {
+    admit_reader(edit tx, by, given.contract)
+  }
+}
+
+fn admit_reader(edit tx: Tx, user: MaybeStaff<Text>, id: Int) -> Reader {
+  contract = error.found(tx.one<Int>("select id from {visible_contracts(user)} where id = {id}"))
+  account = account_of(user.caller)
+  post = tx.one<Post>(
+    "select post from {Seats.rows()} where contract_id = {contract} and account_id = {account}"
+  )
+  Reader { contract, account, post }
+}
+
+// Staff, who keep the record of what both sides agreed to, acting on the contract in the path.
+pub check Registrar { pub readonly reader: Reader }
+
+pub Registrar is verbs.Caller<Text> {
+  checks = ["on the contract", "staff"]
+  fn admit(take by: MaybeStaff<Text>, given: InContract, edit tx: Tx) -> Registrar {
+    reader = admit_reader(edit tx, by, given.contract)
+    if by.staff is none { fail error.forbidden("only staff may do that") }
+    Registrar { reader }
+  }
+}
+
 // ## Tables
 
 pub type Accounts {}
 
-Accounts is tables.OfMember {
-  name = "account"
-  member_column = "id"
-}
+Accounts is tables.Shared { name = "account" }
 
-pub fn accounts_for_staff(staff: Staff<Text>) -> sql.Writable<Accounts, sql.Everyone> {
-  Accounts.whole().for_staff(staff)
+pub fn accounts_for_staff(_: Staff<Text>) -> sql.Writable<Accounts, sql.Everyone> {
+  Accounts.rows()
 }
 
 pub type Contracts {}
@@ -60,4 +105,39 @@ pub Contracts is row_ids.Table {
 
 pub fn contracts_for_staff(_: Staff<Text>) -> sql.Writable<Contracts, sql.Everyone> {
   Contracts.rows()
+}
+
+pub fn visible_contracts(user: MaybeStaff<Text>) -> sql.Rows<Contracts> {
+  if user.staff is not none { return Contracts.rows().read_only() }
+  account = account_of(user.caller)
+  Contracts.rows()
+    .where("id in (select seat.contract_id from {Seats.rows()} where seat.account_id = {account})")
+    .read_only()
+}
+
+pub fn contract(reader: Reader) -> sql.Rows<Contracts> {
+  Contracts.rows().where("id = {reader.contract}").read_only()
+}
+
+pub type Seats {}
+
+Seats is tables.Shared {
+  name = "seat"
+  fixed = ["contract_id", "account_id"]
+}
+
+pub fn seats(reader: Reader) -> sql.Rows<Seats> {
+  Seats.rows().where("contract_id = {reader.contract}").read_only()
+}
+
+pub fn seats_to_change(registrar: Registrar) -> sql.Writable<Seats, sql.Everyone> {
+  Seats.rows().restrict_to("contract_id = {registrar.reader.contract}")
+}
+
+// Staff record the terms, so they can't also take a side.
+pub fn check_may_be_seated(edit tx: Tx, _: Registrar, account: Int) {
+  role = error.found(tx.one<Role>("select role from {Accounts.rows()} where id = {account}"))
+  if role is :staff {
+    fail error.conflict("staff can't take a seat", code: "is_staff")
+  }
 }

@@ -2,15 +2,20 @@
 import error
 import json { Json }
 import sql { Row }
-import server/db { Tx }
-import server/http { Created, Staff }
+import server/db { Page, Tx }
+import server/http { Created, MaybeStaff, Staff }
+import server/owned
 import server/row
 import server/row_ids { Id }
 import server/verbs { Verbs }
-import ./access { Contracts }
+import ./access { Contracts, Reader }
 import ./calendar { Day, ZoneName }
 
-pub fn add_routes(edit router: http.Router<Text>) { router.change("POST /contracts", add_contract) }
+pub fn add_routes(edit router: http.Router<Text>) {
+  router.change("POST /contracts", add_contract)
+  router.read("GET /contracts", list_contracts)
+  router.query("GET /contracts/:contract", load)
+}
 
 type Name = Text where 1 <= it.char_count() <= 200
 
@@ -42,4 +47,12 @@ fn add_contract(staff: Staff<Text>, edit tx: Tx, new: NewContract) -> Created<Co
     values ({new.name}, {new.currency}, {new.time_zone}, {new.starts_on}, {new.due_on})
     returning *
     """)))
+}
+
+fn list_contracts(user: MaybeStaff<Text>, paging: owned.Wanted<100>) -> Page<Contract> {
+  db.page<Contract>(access.visible_contracts(user), "id", paging.page())
+}
+
+pub fn load(reader: Reader, edit tx: Tx) -> Contract {
+  row.required(tx.one<Contract>("select * from {access.contract(reader)}"))
 }

@@ -36,5 +36,16 @@ pub Migrations is db.Schema {
           check (starts_on <= due_on))
         """,
     ),
+    db.step(
+      "create_seat",
+      """
+        create table seat (
+          contract_id bigint not null references contract,
+          account_id bigint not null references account,
+          post text not null check (post in ('captain', 'engineer')),
+          primary key (contract_id, account_id));
+        create index seat_by_account on seat (account_id, contract_id)
+        """,
+    ),
   ]
 }

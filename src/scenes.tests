@@ -40,3 +40,23 @@ pub fn contract_body(name: Str = "North channel", time_zone: Str = "UTC") -> Tex
     .put("due_on", "2027-03-31")
     .finish()
 }
+
+// A contract, with the path that its routes are under, and one person in each post.
+pub data Job { path: Text, captain: Person, engineer: Person }
+
+pub fn add_job(name: Str = "north", time_zone: Str = "UTC") -> Job {
+  id = admin().post("/contracts", contract_body(name, time_zone)).int_at("id")
+  job = Job {
+    path: "/contracts/{id}",
+    captain: add_person("{name} captain"),
+    engineer: add_person("{name} engineer"),
+  }
+
+  expect job.seat(job.captain, "captain").status() == 204
+  expect job.seat(job.engineer, "engineer").status() == 204
+  job
+}
+
+pub fn Job.seat(self, person: Person, post: Str) -> Reply {
+  admin().put("{@path}/seats/{person.id}", json.object().put("post", post).finish())
+}
