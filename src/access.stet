@@ -85,6 +85,18 @@ pub Registrar is verbs.Caller<Text> {
   }
 }
 
+// A captain on the contract in the path.
+pub check Captain { pub readonly reader: Reader }
+
+pub Captain is verbs.Caller<Text> {
+  checks = ["on the contract", "captain"]
+  fn admit(take by: MaybeStaff<Text>, given: InContract, edit tx: Tx) -> Captain {
+    reader = admit_reader(edit tx, by, given.contract)
+    if reader.post != :captain { fail error.forbidden("only a captain may do that") }
+    Captain { reader }
+  }
+}
+
 // ## Tables
 
 pub type Accounts {}
@@ -140,4 +152,24 @@ pub fn check_may_be_seated(edit tx: Tx, _: Registrar, account: Int) {
   if role is :staff {
     fail error.conflict("staff can't take a seat", code: "is_staff")
   }
+}
+
+pub type Stoppages {}
+
+Stoppages is tables.Shared {
+  name = "stoppage"
+  fixed = ["contract_id", "kind", "starts_at", "ends_at", "note", "logged_by", "logged_at"]
+}
+
+pub Stoppages is row_ids.Table {
+  Key = Int
+  fn column() -> row_ids.Column { Stoppages.whole().ids_in("id") }
+}
+
+pub fn stoppages(reader: Reader) -> sql.Rows<Stoppages> {
+  Stoppages.rows().where("contract_id = {reader.contract}").read_only()
+}
+
+pub fn stoppages_to_log(captain: Captain) -> sql.Writable<Stoppages, sql.Everyone> {
+  Stoppages.rows().restrict_to("contract_id = {captain.reader.contract}")
 }

@@ -9,7 +9,7 @@ import server/row
 import server/row_ids { Id }
 import server/verbs { Verbs }
 import ./access { Contracts, Reader }
-import ./calendar { Day, ZoneName }
+import ./calendar { Calendar, Day, ZoneName }
 
 pub fn add_routes(edit router: http.Router<Text>) {
   router.change("POST /contracts", add_contract)
@@ -31,6 +31,8 @@ pub data Contract is Json, Row {
   starts_on: Day,
   due_on: Day,
 }
+
+pub fn Contract.calendar(self) -> Calendar { Calendar(@time_zone) }
 
 data NewContract is Json {
   name: Name,

@@ -47,5 +47,23 @@ pub Migrations is db.Schema {
         create index seat_by_account on seat (account_id, contract_id)
         """,
     ),
+    db.step(
+      "create_stoppage",
+      """
+        create table stoppage (
+          id bigserial primary key,
+          contract_id bigint not null references contract,
+          kind text not null check (kind in ('breakdown', 'passing_ship', 'rough_water')),
+          starts_at timestamptz not null,
+          ends_at timestamptz not null,
+          note text not null,
+          logged_by bigint not null references account,
+          logged_at timestamptz not null default now(),
+          status text not null default 'pending'
+            check (status in ('pending', 'accepted', 'disputed', 'withdrawn')),
+          check (starts_at < ends_at));
+        create index stoppage_by_contract on stoppage (contract_id, id)
+        """,
+    ),
   ]
 }

@@ -60,3 +60,19 @@ pub fn add_job(name: Str = "north", time_zone: Str = "UTC") -> Job {
 pub fn Job.seat(self, person: Person, post: Str) -> Reply {
   admin().put("{@path}/seats/{person.id}", json.object().put("post", post).finish())
 }
+
+// `from` and `to` are UTC times in 2027, such as "01-10T08:00".
+pub fn stoppage_body(kind: Str, from: Str, to: Str, note: Str = "") -> Text {
+  json.object()
+    .put("kind", kind)
+    .put("starts_at", "2027-{from}:00Z")
+    .put("ends_at", "2027-{to}:00Z")
+    .put("note", note)
+    .finish()
+}
+
+// Returns the new stoppage's path.
+pub fn Job.log(self, kind: Str, from: Str, to: Str, note: Str = "") -> Text {
+  logged = @captain.client.post("{@path}/stoppages", stoppage_body(kind, from, to, note))
+  "{@path}/stoppages/{logged.int_at("id")}"
+}

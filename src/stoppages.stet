@@ -1,0 +1,80 @@
+// Captains log the times when the dredger stood still.
+import error
+import json { Json }
+import sql { Row }
+import time { Timestamp }
+import server/db { Page, Tx }
+import server/http { Created }
+import server/owned
+import server/row
+import server/row_ids { Id }
+import server/verbs { Verbs }
+import ./access { Captain, Reader, Stoppages }
+import ./calendar { Instant }
+import ./contracts
+import ./log_book { Kind, Status }
+
+pub fn add_routes(edit router: http.Router<Text>) {
+  router.change("POST /contracts/:contract/stoppages", log_stoppage)
+  router.query("GET /contracts/:contract/stoppages", list_stoppages)
+  router.query("GET /contracts/:contract/stoppages/:id", load)
+}
+
+// A statement covers all of a contract's stoppages, so this bounds its time and memory.
+const max_stoppages = 50_000
+
+// It includes the minute that begins at `starts_at`, and not the one that begins at `ends_at`.
+pub data Stoppage is Json, Row {
+  id: Id<Stoppages>,
+  kind: Kind,
+  starts_at: Timestamp,
+  ends_at: Timestamp,
+  note: Text,
+  logged_by: Int,
+  logged_at: Moment,
+  status: Status,
+}
+
+type Note = Text where it.char_count() <= 2000
+data NewStoppage is Json { kind: Kind, starts_at: Instant, ends_at: Instant, note: Note = "" }
+
+fn log_stoppage(captain: Captain, edit tx: Tx, new: NewStoppage) -> Created<Stoppage> {
+  reader = captain.reader
+  contract = contracts.load(reader, edit tx)
+  (from, to) = (new.starts_at.moment(), new.ends_at.moment())
+  error.check(from < to, "ends_at has to be after starts_at", code: "out_of_order")
+  error.check(to <= Clock.now(), "ends_at is in the future", code: "in_the_future")
+  error.check(
+    from >= contract.calendar().start_of(contract.starts_on),
+    "starts_at is before the contract's first day",
+    code: "before_contract",
+  )
+
+  if row.required(tx.one<Int>("select count(*) from {access.stoppages(reader)}")) >= max_stoppages {
+    fail error.conflict("the contract has no room for more stoppages", code: "over_quota")
+  }
+
+  Created(row.required(tx.execute_one<Stoppage>("""
+    insert into {access.stoppages_to_log(captain)}
+      (contract_id, kind, starts_at, ends_at, note, logged_by)
+    values ({reader.contract}, {new.kind}, {from}, {to}, {new.note}, {reader.account})
+    returning *
+    """)))
+}
+
+data Filter is http.Query { status: Status? = none }
+
+fn list_stoppages(
+  reader: Reader,
+  edit tx: Tx,
+  filter: Filter,
+  paging: owned.Wanted<100>,
+) -> Page<Stoppage> {
+  var rows = access.stoppages(reader)
+  if filter.status is some(status) { rows = rows.where("status = {status}") }
+  tx.page<Stoppage>(rows, "id", paging.page())
+}
+
+pub fn load(reader: Reader, edit tx: Tx, id: Int) -> Stoppage {
+  error.found(tx.find<Stoppage>(access.stoppages(reader), id))
+}

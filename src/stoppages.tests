@@ -1,0 +1,63 @@
+import keys
+import server/scenarios
+import ./scenes { add_job, admin, stoppage_body, test_keys, with_server }
+
+with scenarios
+with Keys, keys.KeyChecks = test_keys()
+
+fn ship() -> Text { stoppage_body("passing_ship", "01-10T08:00", "01-10T09:00") }
+
+test "a captain logs a stoppage, and it waits for the engineer" {
+  with_server(() => {
+    job = add_job()
+    local_time = ship().replace("08:00:00Z", "00:00:00-08:00")
+    expect job.captain.client.post("{job.path}/stoppages", local_time).status() == 201
+
+    pending = job.engineer.client.get("{job.path}/stoppages?status=pending")
+    expect pending.text_at("items.0.starts_at") == "2027-01-10T08:00:00Z"
+    expect pending.int_at("items.0.logged_by") == job.captain.id
+    expect admin().get("{job.path}/stoppages?status=accepted").int_at("items.size") == 0
+  })
+}
+
+test "only the contract's own captains log its stoppages" {
+  with_server(() => {
+    (north, south) = (add_job("north"), add_job("south"))
+    expect north.engineer.client.post("{north.path}/stoppages", ship()).status() == 403
+    expect admin().post("{north.path}/stoppages", ship()).status() == 403
+    expect south.captain.client.post("{north.path}/stoppages", ship()).status() == 404
+
+    logged = north.log("breakdown", "01-10T08:00", "01-10T09:00")
+    expect north.engineer.client.get(logged).status() == 200
+    expect south.engineer.client.get(logged.replace(north.path, south.path)).status() == 404
+  })
+}
+
+test "a stoppage is whole minutes, in the past, from the port's first midnight on" {
+  with_server(() => {
+    job = add_job(time_zone: "America/Los_Angeles")
+    for (body, status) in [
+      (stoppage_body("breakdown", "01-01T08:00", "03-01T09:00"), 201),
+      (stoppage_body("breakdown", "01-01T07:59", "03-01T09:00"), 400),
+      (stoppage_body("breakdown", "01-01T08:00", "03-01T09:01"), 400),
+      (stoppage_body("breakdown", "01-10T08:00", "01-10T08:00"), 400),
+      (stoppage_body("breakdown", "01-10T09:00", "01-10T08:00"), 400),
+      (stoppage_body("lunch", "01-10T08:00", "01-10T09:00"), 400),
+      (ship().replace("08:00:00Z", "08:00:30Z"), 400),
+      (ship().replace("08:00:00Z", "08:00:00.000000001Z"), 400),
+    ] {
+      expect job.captain.client.post("{job.path}/stoppages", body).status() == status
+    }
+  })
+}
+
+test "a retry doesn't log twice, even if a reply is lost" {
+  with_server(() => {
+    job = add_job()
+    (captain, path) =
+      (job.captain.client.with_header("idempotency-key", "k"), "{job.path}/stoppages")
+    _ = simulate(only: [:lost_reply], () => captain.post(path, ship()))
+    expect captain.post(path, ship()).status() == 201
+    expect captain.get(path).int_at("items.size") == 1
+  })
+}
