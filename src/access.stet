@@ -97,6 +97,18 @@ pub Captain is verbs.Caller<Text> {
   }
 }
 
+// An engineer on the contract in the path.
+pub check Engineer { pub readonly reader: Reader }
+
+pub Engineer is verbs.Caller<Text> {
+  checks = ["on the contract", "engineer"]
+  fn admit(take by: MaybeStaff<Text>, given: InContract, edit tx: Tx) -> Engineer {
+    reader = admit_reader(edit tx, by, given.contract)
+    if reader.post != :engineer { fail error.forbidden("only an engineer may do that") }
+    Engineer { reader }
+  }
+}
+
 // ## Tables
 
 pub type Accounts {}
@@ -172,4 +184,34 @@ pub fn stoppages(reader: Reader) -> sql.Rows<Stoppages> {
 
 pub fn stoppages_to_log(captain: Captain) -> sql.Writable<Stoppages, sql.Everyone> {
   Stoppages.rows().restrict_to("contract_id = {captain.reader.contract}")
+}
+
+pub fn stoppages_to_withdraw(captain: Captain) -> sql.Writable<Stoppages, sql.Everyone> {
+  Stoppages.rows().where("contract_id = {captain.reader.contract}")
+}
+
+// An engineer who used to be a captain gets 403 for the stoppages that they logged then.
+pub fn stoppages_to_review(engineer: Engineer) -> sql.Writable<Stoppages, sql.Everyone> {
+  Stoppages.rows()
+    .where("contract_id = {engineer.reader.contract}")
+    .restrict_to("true", after_write: "logged_by <> {engineer.reader.account}")
+}
+
+pub type Decisions {}
+
+Decisions is tables.OfParent {
+  Parent = Stoppages
+  name = "decision"
+  parent_column = "stoppage_id"
+}
+
+pub fn decisions(reader: Reader) -> sql.Rows<Decisions> {
+  Decisions.under(Stoppages.rows().where("contract_id = {reader.contract}").as_parents()).readable()
+}
+
+pub fn decisions_on(
+  stoppages: sql.Writable<Stoppages, sql.Everyone>,
+  id: Int,
+) -> sql.Writable<Decisions> {
+  Decisions.under(stoppages.as_parents()).writable().under_parent(id)
 }

@@ -1,5 +1,6 @@
 // The tables, and the rules that the database itself enforces.
 import server/db
+import server/db_rules
 import server/idempotency_sql
 
 pub type Migrations {}
@@ -65,5 +66,38 @@ pub Migrations is db.Schema {
         create index stoppage_by_contract on stoppage (contract_id, id)
         """,
     ),
+    db.step(
+      "create_decision",
+      """
+        create table decision (
+          id bigserial primary key,
+          stoppage_id bigint not null references stoppage,
+          status text not null check (status in ('accepted', 'disputed', 'withdrawn')),
+          reason text check (reason is not null or status <> 'disputed'),
+          decided_by bigint not null references account,
+          decided_at timestamptz not null default now());
+        create index decision_by_stoppage on decision (stoppage_id, id)
+        """,
+    ),
+    db_rules.always(
+      "status_is_last_decision",
+      "stoppage",
+      """
+        status = coalesce(
+          (select status from decision where stoppage_id = stoppage.id order by id desc limit 1),
+          'pending')
+        """,
+    ),
+    db_rules.on_update(
+      "only_status_changes",
+      "stoppage",
+      """
+        (new.contract_id, new.kind, new.starts_at, new.ends_at, new.note, new.logged_by, new.logged_at)
+          = (old.contract_id, old.kind, old.starts_at, old.ends_at, old.note, old.logged_by, old.logged_at)
+        """,
+    ),
+    db_rules.on_delete("stoppage_is_kept", "stoppage", "false"),
+    db_rules.on_update("decision_is_final", "decision", "false"),
+    db_rules.on_delete("decision_is_kept", "decision", "false"),
   ]
 }

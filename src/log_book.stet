@@ -9,3 +9,22 @@ pub Kind is Row
 pub type Status = pending | accepted | disputed | withdrawn
 pub Status is Json
 pub Status is Row
+
+// An engineer may change their mind either way, as when a breakdown comes to light later. Logging a
+// breakdown stops the contractor's pay, so a captain can't take one back until it's been disputed.
+pub table may_become(kind: Kind, from: Status, to: Status) -> Bool {
+  _                             | :pending or :disputed | :accepted  => true
+  _                             | :pending or :accepted | :disputed  => true
+  _                             | :disputed             | :withdrawn => true
+  :passing_ship or :rough_water | :pending              | :withdrawn => true
+  _                             | _                     | _          => false
+}
+
+// A stoppage that's withdrawn never comes back, and one that's accepted can't be taken back.
+claim every kind: Kind, to: Status { not may_become(kind, :withdrawn, to) }
+claim every kind: Kind { not may_become(kind, :accepted, :withdrawn) }
+
+// A breakdown can't leave the record without an engineer's word.
+claim every from: Status {
+  may_become(:breakdown, from, :withdrawn) == (from == :disputed)
+}

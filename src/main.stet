@@ -12,6 +12,7 @@ import ./access { Role }
 import ./accounts
 import ./contracts
 import ./database
+import ./decisions
 import ./seats
 import ./stoppages
 
@@ -20,6 +21,7 @@ fn add_routes(edit router: http.Router<Text>) {
   contracts.add_routes(edit router)
   seats.add_routes(edit router)
   stoppages.add_routes(edit router)
+  decisions.add_routes(edit router)
   router.health("/healthz", () => true)
 }
 

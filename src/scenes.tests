@@ -76,3 +76,13 @@ pub fn Job.log(self, kind: Str, from: Str, to: Str, note: Str = "") -> Text {
   logged = @captain.client.post("{@path}/stoppages", stoppage_body(kind, from, to, note))
   "{@path}/stoppages/{logged.int_at("id")}"
 }
+
+pub fn Job.accept(self, stoppage: Str) -> Reply { @engineer.client.post("{stoppage}/accept", "") }
+
+pub fn Job.dispute(self, stoppage: Str, reason: Str = "The gauge says otherwise.") -> Reply {
+  @engineer.client.post("{stoppage}/dispute", json.object().put("reason", reason).finish())
+}
+
+pub fn Job.withdraw(self, stoppage: Str) -> Reply {
+  @captain.client.post("{stoppage}/withdraw", "")
+}

@@ -1,0 +1,77 @@
+// Engineers accept or dispute stoppages, and captains withdraw them. Each decision is kept.
+import error
+import json { Json }
+import sql { Row }
+import server/db { Page, Tx }
+import server/http
+import server/owned
+import server/verbs { Verbs }
+import ./access { Captain, Engineer, Reader, Stoppages }
+import ./log_book { Status, may_become }
+import ./stoppages { Stoppage }
+
+pub fn add_routes(edit router: http.Router<Text>) {
+  router.change("POST /contracts/:contract/stoppages/:id/accept", accept)
+  router.change("POST /contracts/:contract/stoppages/:id/dispute", dispute)
+  router.change("POST /contracts/:contract/stoppages/:id/withdraw", withdraw)
+  router.query("GET /contracts/:contract/stoppages/:id/decisions", list_decisions)
+}
+
+fn accept(engineer: Engineer, edit tx: Tx, id: Int) -> Stoppage {
+  decide(edit tx, engineer.reader, access.stoppages_to_review(engineer), id, :accepted)
+}
+
+type Reason = Text where not it.is_blank() and it.char_count() <= 2000
+data Objection is Json { reason: Reason }
+
+fn dispute(engineer: Engineer, edit tx: Tx, id: Int, objection: Objection) -> Stoppage {
+  rows = access.stoppages_to_review(engineer)
+  decide(edit tx, engineer.reader, rows, id, :disputed, objection.reason)
+}
+
+fn withdraw(captain: Captain, edit tx: Tx, id: Int) -> Stoppage {
+  decide(edit tx, captain.reader, access.stoppages_to_withdraw(captain), id, :withdrawn)
+}
+
+fn decide(
+  edit tx: Tx,
+  by: Reader,
+  rows: sql.Writable<Stoppages, sql.Everyone>,
+  id: Int,
+  status: Status,
+  reason: Str? = none,
+) -> Stoppage {
+  stoppage = stoppages.load(by, edit tx, id)
+  if not may_become(stoppage.kind, stoppage.status, status) {
+    fail error.conflict(
+      "a {stoppage.kind} that's {stoppage.status} can't be {status}",
+      code: "wrong_status",
+    )
+  }
+
+  tx.must_change("update {rows} set status = {status} where id = {id}")
+  tx.execute("""
+    insert into {access.decisions_on(rows, id)} (status, reason, decided_by)
+    values ({status}, {reason}, {by.account})
+    """)
+  Stoppage { ..stoppage, status }
+}
+
+data Decision is Json, Row {
+  id: Int,
+  status: Status,
+  reason: Text?,
+  decided_by: Int,
+  decided_at: Moment,
+}
+
+fn list_decisions(
+  reader: Reader,
+  edit tx: Tx,
+  id: Int,
+  paging: owned.Wanted<100>,
+) -> Page<Decision> {
+  stoppage = stoppages.load(reader, edit tx, id)
+  rows = access.decisions(reader).where("stoppage_id = {stoppage.id}")
+  tx.page<Decision>(rows, "id", paging.page())
+}

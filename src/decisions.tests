@@ -1,0 +1,69 @@
+import keys
+import tasks
+import server/scenarios
+import ./scenes { add_job, admin, test_keys, with_server }
+
+with scenarios
+with Keys, keys.KeyChecks = test_keys()
+
+test "an engineer may change their mind, and each decision is kept" {
+  with_server(() => {
+    job = add_job()
+    ship = job.log("passing_ship", "01-10T08:00", "01-10T09:00")
+    expect job.dispute(ship, " ").status() == 400
+    expect job.dispute(ship, "No ship called.").text_at("status") == "disputed"
+    expect job.accept(ship).text_at("status") == "accepted"
+    expect job.accept(ship).status() == 409
+    expect job.withdraw(ship).status() == 409
+    expect job.dispute(ship).status() == 200
+
+    history = job.captain.client.get("{ship}/decisions")
+    expect history.int_at("items.size") == 3
+    expect history.text_at("items.0.reason") == "No ship called."
+    expect history.int_at("items.1.decided_by") == job.engineer.id
+  })
+}
+
+test "a captain withdraws a claim freely, and a breakdown only once it's disputed" {
+  with_server(() => {
+    job = add_job()
+    swell = job.log("rough_water", "01-10T08:00", "01-10T09:00")
+    expect job.withdraw(swell).text_at("status") == "withdrawn"
+    expect job.accept(swell).status() == 409
+
+    breakdown = job.log("breakdown", "01-10T08:00", "01-10T09:00")
+    expect job.withdraw(breakdown).status() == 409
+    expect job.dispute(breakdown).status() == 200
+    expect job.withdraw(breakdown).status() == 200
+  })
+}
+
+test "nobody decides for the other side, or on a stoppage that they logged" {
+  with_server(() => {
+    (job, other) = (add_job("north"), add_job("south"))
+    ship = job.log("passing_ship", "01-10T08:00", "01-10T09:00")
+    expect job.captain.client.post("{ship}/accept", "").status() == 403
+    expect admin().post("{ship}/accept", "").status() == 403
+    expect job.engineer.client.post("{ship}/withdraw", "").status() == 403
+    expect other.accept(ship).status() == 404
+    expect other.accept(ship.replace(job.path, other.path)).status() == 404
+
+    expect job.seat(job.captain, "engineer").status() == 204
+    expect job.captain.client.post("{ship}/accept", "").status() == 403
+    expect admin().get(ship).text_at("status") == "pending"
+    expect job.accept(ship).status() == 200
+  })
+}
+
+test "when a stoppage is accepted and withdrawn at once, only one of those happens" {
+  with_server(() => {
+    job = add_job()
+    ship = job.log("passing_ship", "01-10T08:00", "01-10T09:00")
+    replies = tasks.map_index(2, i => if i == 0 { job.accept(ship) } else { job.withdraw(ship) })
+    expect replies.map(reply => reply.status()).sorted() == [200, 409]
+
+    winner = if replies[0].status() == 200 { "accepted" } else { "withdrawn" }
+    expect admin().get(ship).text_at("status") == winner
+    expect admin().get("{ship}/decisions").int_at("items.size") == 1
+  })
+}
