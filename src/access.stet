@@ -215,3 +215,19 @@ pub fn decisions_on(
 ) -> sql.Writable<Decisions> {
   Decisions.under(stoppages.as_parents()).writable().under_parent(id)
 }
+
+pub type Versions {}
+Versions is tables.Shared { name = "terms" }
+
+pub fn versions(reader: Reader) -> sql.Rows<Versions> {
+  Versions.rows().where("contract_id = {reader.contract}").read_only()
+}
+
+pub fn versions_to_add(registrar: Registrar) -> sql.Writable<Versions, sql.Everyone> {
+  Versions.rows().restrict_to("contract_id = {registrar.reader.contract}")
+}
+
+// For a new contract's first terms.
+pub fn versions_for_staff(_: Staff<Text>) -> sql.Writable<Versions, sql.Everyone> {
+  Versions.rows()
+}

@@ -9,7 +9,9 @@ import server/row
 import server/row_ids { Id }
 import server/verbs { Verbs }
 import ./access { Contracts, Reader }
+import ./amendments
 import ./calendar { Calendar, Day, ZoneName }
+import ./terms { Terms }
 
 pub fn add_routes(edit router: http.Router<Text>) {
   router.change("POST /contracts", add_contract)
@@ -40,15 +42,20 @@ data NewContract is Json {
   time_zone: ZoneName,
   starts_on: Day,
   due_on: Day,
+  terms: Terms,
 }
 
 fn add_contract(staff: Staff<Text>, edit tx: Tx, new: NewContract) -> Created<Contract> {
   error.check(new.starts_on <= new.due_on, "due_on is before starts_on", code: "out_of_order")
-  Created(row.required(tx.execute_one<Contract>("""
+  contract = row.required(tx.execute_one<Contract>("""
     insert into {access.contracts_for_staff(staff)} (name, currency, time_zone, starts_on, due_on)
     values ({new.name}, {new.currency}, {new.time_zone}, {new.starts_on}, {new.due_on})
     returning *
-    """)))
+    """))
+
+  versions = access.versions_for_staff(staff)
+  _ = amendments.record(edit tx, versions, contract.id, new.starts_on, new.terms)
+  Created(contract)
 }
 
 fn list_contracts(user: MaybeStaff<Text>, paging: owned.Wanted<100>) -> Page<Contract> {

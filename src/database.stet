@@ -99,5 +99,29 @@ pub Migrations is db.Schema {
     db_rules.on_delete("stoppage_is_kept", "stoppage", "false"),
     db_rules.on_update("decision_is_final", "decision", "false"),
     db_rules.on_delete("decision_is_kept", "decision", "false"),
+    db.step(
+      "create_terms",
+      """
+        create table terms (
+          id bigserial primary key,
+          contract_id bigint not null references contract,
+          effective_on date not null,
+          precedence text[] not null,
+          port_pay_per_hour numeric(11, 2) not null check (port_pay_per_hour >= 0),
+          port_earns_time boolean not null,
+          weather_pay_per_hour numeric(11, 2) not null check (weather_pay_per_hour >= 0),
+          weather_earns_time boolean not null,
+          recorded_at timestamptz not null default now());
+        create index terms_by_contract on terms (contract_id, effective_on, id)
+        """,
+    ),
+    db_rules.always(
+      "terms_begin_with_contract",
+      "contract",
+      "starts_on = (select min(effective_on) from terms where contract_id = contract.id)",
+    ),
+    db_rules.on_update("contract_is_final", "contract", "false"),
+    db_rules.on_update("terms_are_final", "terms", "false"),
+    db_rules.on_delete("terms_are_kept", "terms", "false"),
   ]
 }

@@ -3,7 +3,7 @@ import keys
 import sql
 import server/scenarios
 import server/test_db
-import ./scenes { add_job, test_keys, with_server }
+import ./scenes { add_job, terms_body, test_keys, with_server }
 
 with scenarios
 with Keys, keys.KeyChecks = test_keys()
@@ -28,5 +28,21 @@ test "what was logged or decided is never rewritten" {
     expect breaks("stoppage_is_kept", "delete from stoppage where kind = 'breakdown'")
     expect breaks("decision_is_final", "update decision set reason = 'None.'")
     expect breaks("decision_is_kept", "delete from decision where status = 'accepted'")
+  })
+}
+
+test "what was agreed is never rewritten" {
+  with_server(() => {
+    expect add_job().amend("2027-02-01", terms_body()).status() == 201
+    expect breaks("contract_is_final", "update contract set due_on = '2027-12-31'")
+    expect breaks("terms_are_final", "update terms set port_pay_per_hour = 1")
+    expect breaks("terms_are_kept", "delete from terms where effective_on = '2027-02-01'")
+    expect breaks(
+      "terms_begin_with_contract",
+      """
+        insert into contract (name, currency, time_zone, starts_on, due_on)
+        values ('No terms', 'USD', 'UTC', '2027-01-01', '2027-03-31')
+        """,
+    )
   })
 }

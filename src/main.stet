@@ -10,6 +10,7 @@ import server/db { Db, Tx }
 import server/http
 import ./access { Role }
 import ./accounts
+import ./amendments
 import ./contracts
 import ./database
 import ./decisions
@@ -20,6 +21,7 @@ fn add_routes(edit router: http.Router<Text>) {
   accounts.add_routes(edit router)
   contracts.add_routes(edit router)
   seats.add_routes(edit router)
+  amendments.add_routes(edit router)
   stoppages.add_routes(edit router)
   decisions.add_routes(edit router)
   router.health("/healthz", () => true)

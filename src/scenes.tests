@@ -31,6 +31,21 @@ pub fn add_person(name: Str) -> Person {
   Person { id, client: with_token(name, admin().post("/accounts/{id}/token", "").text_at("token")) }
 }
 
+// Unless a test says otherwise, ships earn pay and time, and the weather earns only time.
+pub fn terms_body(
+  precedence: [Str] = ["contractor", "weather", "port"],
+  port_pay: Str = "1200.00",
+  weather_pay: Str = "0.00",
+) -> Text {
+  json.object()
+    .put("precedence", precedence)
+    .raw("port_pay_per_hour", port_pay)
+    .put("port_earns_time", true)
+    .raw("weather_pay_per_hour", weather_pay)
+    .put("weather_earns_time", true)
+    .finish()
+}
+
 pub fn contract_body(name: Str = "North channel", time_zone: Str = "UTC") -> Text {
   json.object()
     .put("name", name)
@@ -38,6 +53,7 @@ pub fn contract_body(name: Str = "North channel", time_zone: Str = "UTC") -> Tex
     .put("time_zone", time_zone)
     .put("starts_on", "2027-01-01")
     .put("due_on", "2027-03-31")
+    .raw("terms", terms_body())
     .finish()
 }
 
@@ -85,4 +101,12 @@ pub fn Job.dispute(self, stoppage: Str, reason: Str = "The gauge says otherwise.
 
 pub fn Job.withdraw(self, stoppage: Str) -> Reply {
   @captain.client.post("{stoppage}/withdraw", "")
+}
+
+pub fn amendment_body(effective_on: Str, terms: Str) -> Text {
+  json.object().put("effective_on", effective_on).raw("terms", terms).finish()
+}
+
+pub fn Job.amend(self, effective_on: Str, terms: Str) -> Reply {
+  admin().post("{@path}/terms", amendment_body(effective_on, terms))
 }
