@@ -231,3 +231,19 @@ pub fn versions_to_add(registrar: Registrar) -> sql.Writable<Versions, sql.Every
 pub fn versions_for_staff(_: Staff<Text>) -> sql.Writable<Versions, sql.Everyone> {
   Versions.rows()
 }
+
+pub type Seasons {}
+Seasons is tables.Shared { name = "closed_season" }
+
+pub Seasons is row_ids.Table {
+  Key = Int
+  fn column() -> row_ids.Column { Seasons.whole().ids_in("id") }
+}
+
+pub fn seasons(reader: Reader) -> sql.Rows<Seasons> {
+  Seasons.rows().where("contract_id = {reader.contract}").read_only()
+}
+
+pub fn seasons_to_change(registrar: Registrar) -> sql.Writable<Seasons, sql.Everyone> {
+  Seasons.rows().restrict_to("contract_id = {registrar.reader.contract}")
+}

@@ -123,5 +123,30 @@ pub Migrations is db.Schema {
     db_rules.on_update("contract_is_final", "contract", "false"),
     db_rules.on_update("terms_are_final", "terms", "false"),
     db_rules.on_delete("terms_are_kept", "terms", "false"),
+    db.step(
+      "create_closed_season",
+      """
+        create table closed_season (
+          id bigserial primary key,
+          contract_id bigint not null references contract,
+          name text not null,
+          first_day date not null,
+          last_day date not null,
+          recorded_at timestamptz not null default now(),
+          canceled_at timestamptz,
+          check (first_day <= last_day));
+        create index closed_season_by_contract on closed_season (contract_id, first_day, id)
+        """,
+    ),
+    db_rules.on_update(
+      "season_is_only_canceled",
+      "closed_season",
+      """
+        (new.contract_id, new.name, new.first_day, new.last_day, new.recorded_at)
+          = (old.contract_id, old.name, old.first_day, old.last_day, old.recorded_at)
+        and new.canceled_at = coalesce(old.canceled_at, new.canceled_at)
+        """,
+    ),
+    db_rules.on_delete("season_is_kept", "closed_season", "false"),
   ]
 }

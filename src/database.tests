@@ -3,7 +3,7 @@ import keys
 import sql
 import server/scenarios
 import server/test_db
-import ./scenes { add_job, terms_body, test_keys, with_server }
+import ./scenes { add_job, admin, terms_body, test_keys, with_server }
 
 with scenarios
 with Keys, keys.KeyChecks = test_keys()
@@ -44,5 +44,15 @@ test "what was agreed is never rewritten" {
         values ('No terms', 'USD', 'UTC', '2027-01-01', '2027-03-31')
         """,
     )
+  })
+}
+
+test "a closed season can be canceled, and nothing else" {
+  with_server(() => {
+    season = add_job().close("2027-04-01", "2027-06-30")
+    expect admin().post("{season}/cancel", "").status() == 200
+    expect breaks("season_is_only_canceled", "update closed_season set last_day = '2027-07-31'")
+    expect breaks("season_is_only_canceled", "update closed_season set canceled_at = null")
+    expect breaks("season_is_kept", "delete from closed_season")
   })
 }

@@ -14,6 +14,7 @@ import ./amendments
 import ./contracts
 import ./database
 import ./decisions
+import ./seasons
 import ./seats
 import ./stoppages
 
@@ -22,6 +23,7 @@ fn add_routes(edit router: http.Router<Text>) {
   contracts.add_routes(edit router)
   seats.add_routes(edit router)
   amendments.add_routes(edit router)
+  seasons.add_routes(edit router)
   stoppages.add_routes(edit router)
   decisions.add_routes(edit router)
   router.health("/healthz", () => true)

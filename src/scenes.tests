@@ -110,3 +110,13 @@ pub fn amendment_body(effective_on: Str, terms: Str) -> Text {
 pub fn Job.amend(self, effective_on: Str, terms: Str) -> Reply {
   admin().post("{@path}/terms", amendment_body(effective_on, terms))
 }
+
+pub fn season_body(first_day: Str, last_day: Str, name: Str = "Salmon run") -> Text {
+  json.object().put("name", name).put("first_day", first_day).put("last_day", last_day).finish()
+}
+
+// Returns the new closed season's path.
+pub fn Job.close(self, first_day: Str, last_day: Str, name: Str = "Salmon run") -> Text {
+  added = admin().post("{@path}/closed-seasons", season_body(first_day, last_day, name))
+  "{@path}/closed-seasons/{added.int_at("id")}"
+}
