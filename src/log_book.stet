@@ -1,14 +1,24 @@
 // What a captain can log, and the states that an entry goes through.
 import json { Json }
 import sql { Row }
+import ./minutes { Span }
+import ./terms { Cause }
 
-pub type Kind = breakdown | passing_ship | rough_water
+pub table Kind | cause: Cause {
+  breakdown    | :contractor
+  passing_ship | :port
+  rough_water  | :weather
+}
+
 pub Kind is Json
 pub Kind is Row
 
 pub type Status = pending | accepted | disputed | withdrawn
 pub Status is Json
 pub Status is Row
+
+// A stoppage, with only what bears on the award.
+pub data Entry { id: Int, kind: Kind, status: Status, span: Span }
 
 // An engineer may change their mind either way, as when a breakdown comes to light later. Logging a
 // breakdown stops the contractor's pay, so a captain can't take one back until it's been disputed.

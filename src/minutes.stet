@@ -15,6 +15,8 @@ pub spec fn covers(spans: [Span], minute: Int) -> Bool {
   any span in spans { span.from <= minute < span.to }
 }
 
+pub spec fn overlap(a: Span, b: Span) -> Bool { a.from < b.to and b.from < a.to }
+
 // Each span ends before the next begins, with a gap between them.
 spec fn are_apart(spans: [Span]) -> Bool {
   every j in 0..spans.size {
