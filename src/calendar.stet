@@ -2,6 +2,7 @@
 import time { Date, Timestamp }
 import tzdata
 import zone { Zone }
+import ./minutes { Minute, Span }
 
 // The range keeps every deadline printable, and every total of pay inside an Int.
 pub type Day = Date where 2000 <= it.year <= 2999, "must be in the years 2000 to 2999"
@@ -23,3 +24,23 @@ pub fn Calendar.new(time_zone: Str) -> Calendar {
 }
 
 pub fn Calendar.start_of(self, day: Date) -> Moment { @zone.start_of_day(day) }
+
+pub fn minute_at(at: Moment) -> Minute { at.seconds() / 60 }
+
+pub fn instant(minute: Int) -> Timestamp { Timestamp.of(Moment.from_seconds(minute * 60)) }
+
+pub fn Calendar.first_minute(self, day: Day) -> Minute { minute_at(@start_of(day)) }
+
+// The first minute after the day, which isn't always 24 hours after its first.
+pub fn Calendar.minute_after(self, day: Day) -> Minute {
+  minute_at(@start_of(day.plus_days(1) else panic("a Day is long before the last Date")))
+}
+
+// Both days are included. It's none if the port's clocks skipped them, as Samoa's did a day in
+// 2011.
+pub fn Calendar.span_of(self, first_day: Day, last_day: Day) -> Span? {
+  (from, to) = (@first_minute(first_day), @minute_after(last_day))
+  if from < to { Span { from, to } } else { none }
+}
+
+pub fn Calendar.date_of(self, minute: Int) -> Date { @zone.to_local(instant(minute).moment()).date }

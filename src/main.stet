@@ -16,6 +16,7 @@ import ./database
 import ./decisions
 import ./seasons
 import ./seats
+import ./statement
 import ./stoppages
 
 fn add_routes(edit router: http.Router<Text>) {
@@ -26,6 +27,7 @@ fn add_routes(edit router: http.Router<Text>) {
   seasons.add_routes(edit router)
   stoppages.add_routes(edit router)
   decisions.add_routes(edit router)
+  statement.add_routes(edit router)
   router.health("/healthz", () => true)
 }
 

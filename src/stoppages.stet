@@ -10,9 +10,10 @@ import server/row
 import server/row_ids { Id }
 import server/verbs { Verbs }
 import ./access { Captain, Reader, Stoppages }
-import ./calendar { Instant }
+import ./calendar { Instant, minute_at }
 import ./contracts
-import ./log_book { Kind, Status }
+import ./log_book { Entry, Kind, Status }
+import ./minutes { Span }
 
 pub fn add_routes(edit router: http.Router<Text>) {
   router.change("POST /contracts/:contract/stoppages", log_stoppage)
@@ -77,4 +78,20 @@ fn list_stoppages(
 
 pub fn load(reader: Reader, edit tx: Tx, id: Int) -> Stoppage {
   error.found(tx.find<Stoppage>(access.stoppages(reader), id))
+}
+
+data Timed is Row { id: Int, kind: Kind, status: Status, starts_at: Moment, ends_at: Moment }
+
+// Returns all of a contract's stoppages, earliest first.
+pub fn load_entries(reader: Reader, edit tx: Tx) -> List<Entry> {
+  rows = tx.all<Timed>("""
+    select id, kind, status, starts_at, ends_at from {access.stoppages(reader)}
+    order by starts_at, id
+    """)
+  rows.map(timed => Entry {
+    id: timed.id,
+    kind: timed.kind,
+    status: timed.status,
+    span: Span { from: minute_at(timed.starts_at), to: minute_at(timed.ends_at) },
+  })
 }
