@@ -1,0 +1,131 @@
+#!/usr/bin/env python3
+"""Fills one contract to every quota, has several captains race for its last places, and checks the
+statement. Most stoppages go in through psql, since logging them one at a time would take minutes."""
+import json
+import os
+import subprocess
+import time
+import urllib.error
+import urllib.request
+from collections import Counter
+from concurrent.futures import ThreadPoolExecutor
+from datetime import date, timedelta
+
+ADMIN = "a token that's only for this test"
+SEEDED = 49_980
+
+
+def call(method, path, body=None, token=ADMIN):
+    request = urllib.request.Request(
+        os.environ["URL"] + path,
+        method=method,
+        data=None if body is None else json.dumps(body).encode(),
+        headers={"Authorization": f"Bearer {token}", "Content-Type": "application/json"},
+    )
+    try:
+        with urllib.request.urlopen(request, timeout=60) as reply:
+            return reply.status, json.loads(reply.read() or "null")
+    except urllib.error.HTTPError as refusal:
+        return refusal.code, refusal.read()
+
+
+def ok(method, path, body=None, token=ADMIN):
+    status, reply = call(method, path, body, token)
+    assert 200 <= status < 300, (method, path, status, reply)
+    return reply
+
+
+def wait_for_server():
+    for _ in range(300):
+        try:
+            urllib.request.urlopen(os.environ["URL"] + "/healthz", timeout=5).close()
+            return
+        except OSError:
+            time.sleep(0.1)
+    raise SystemExit("the server didn't start")
+
+
+def add_person(contract, post):
+    account = ok("POST", "/accounts", {"name": post, "role": "member"})["id"]
+    ok("PUT", f"{contract}/seats/{account}", {"post": post})
+    return account, ok("POST", f"/accounts/{account}/token")["token"]
+
+
+def fill_until_refused(path, room, body_for):
+    for n in range(room):
+        ok("POST", path, body_for(n))
+    assert call("POST", path, body_for(room))[0] == 409
+
+
+def seed_stoppages(contract_id, captain, engineer):
+    """Each lasts 30 minutes and starts 20 after the last, which makes two lines of each."""
+    statements = f"""
+        insert into stoppage (contract_id, kind, starts_at, ends_at, note, logged_by, status)
+        select {contract_id}, (array['passing_ship', 'breakdown', 'rough_water'])[n % 3 + 1],
+          timestamptz '2020-01-01Z' + n * interval '20 min',
+          timestamptz '2020-01-01Z' + n * interval '20 min' + interval '30 min',
+          repeat('x', 2000), {captain}, 'accepted'
+        from generate_series(0, {SEEDED - 1}) n;
+        insert into decision (stoppage_id, status, decided_by)
+        select id, 'accepted', {engineer} from stoppage;
+        analyze"""
+    subprocess.run(["psql", "-q", os.environ["DATABASE_URL"], "-c", statements], check=True)
+
+
+def check():
+    terms = {
+        "precedence": ["port", "weather", "contractor"],
+        "port_pay_per_hour": 600,
+        "port_earns_time": True,
+        "weather_pay_per_hour": 0,
+        "weather_earns_time": False,
+    }
+    contract_id = ok("POST", "/contracts", {
+        "name": "Long job", "currency": "USD", "time_zone": "UTC",
+        "starts_on": "2020-01-01", "due_on": "2029-12-31", "terms": terms,
+    })["id"]
+    contract = f"/contracts/{contract_id}"
+    captains = [add_person(contract, "captain") for _ in range(4)]
+    engineer, engineer_token = add_person(contract, "engineer")
+
+    fill_until_refused(f"{contract}/terms", 199, lambda n: {
+        "effective_on": str(date(2020, 1, 2) + timedelta(3 * n)), "terms": terms,
+    })
+
+    # Every other day after the agreed date is closed.
+    def season(n):
+        day = str(date(2030, 1, 1) + timedelta(2 * n))
+        return {"name": "Herring", "first_day": day, "last_day": day}
+
+    fill_until_refused(f"{contract}/closed-seasons", 1000, season)
+    seed_stoppages(contract_id, captains[0][0], engineer)
+
+    swell = {"kind": "rough_water", "starts_at": "2023-01-01T00:00:00Z", "ends_at": "2023-01-01T01:00:00Z"}
+    with ThreadPoolExecutor(len(captains)) as pool:
+        statuses = Counter(pool.map(
+            lambda n: call("POST", f"{contract}/stoppages", swell, captains[n % 4][1])[0], range(30)
+        ))
+    assert statuses == {201: 20, 409: 10}, statuses
+
+    began = time.monotonic()
+    statement = ok("GET", f"{contract}/statement", token=engineer_token)
+    print(f"{len(statement['lines'])} lines in {time.monotonic() - began:.1f} s")
+
+    # A ship prevails for all of its 30 minutes, and a breakdown overlaps the last 10 of them.
+    ships, award = SEEDED // 3, statement["award"]
+    assert award["stopped_minutes"]["total"] == SEEDED * 20 + 10
+    assert sum(line["minutes"] for line in statement["lines"]) == SEEDED * 20 + 10
+    assert award["extra_minutes"] == ships * 30
+    assert award["waiting_pay"] == ships * 20 * 10
+    open_days = -(-ships * 30 // 1440)
+    assert award["completion_date"] == str(date(2029, 12, 31) + timedelta(2 * open_days))
+    assert len(statement["pending"]["stoppages"]) == 20
+
+
+server = subprocess.Popen([os.environ["PROGRAM"]], env={**os.environ, "ADMIN_TOKEN": ADMIN})
+try:
+    wait_for_server()
+    check()
+finally:
+    server.terminate()
+    server.wait()
