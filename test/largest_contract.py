@@ -68,7 +68,7 @@ def seed_stoppages(contract_id, captain, engineer):
         from generate_series(0, {SEEDED - 1}) n;
         insert into decision (stoppage_id, status, decided_by)
         select id, 'accepted', {engineer} from stoppage;
-        analyze"""
+        analyze stoppage, decision"""
     subprocess.run(["psql", "-q", os.environ["DATABASE_URL"], "-c", statements], check=True)
 
 
