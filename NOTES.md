@@ -21,3 +21,17 @@ The spec is a short brief. These are the places where it is silent and the answe
 5. Only a contract's captains log its stoppages, only its engineers accept or dispute them, and nobody decides on a stoppage that they logged.
 6. What was logged, decided or agreed is never rewritten.
 7. Nobody outside a contract, apart from the service's staff, sees or changes it.
+
+## Other rules
+
+- A stoppage is logged once it's over, in whole minutes, and no earlier than the contract's first day. One that ends at 09:00 doesn't overlap one that starts then. A long one can be logged in pieces, and minutes that are logged twice count once.
+- A stoppage is never edited. To correct one, withdraw it and log it again.
+- An engineer may accept a pending or disputed stoppage, and dispute a pending or accepted one, with no time limit. Any other decision gets 409.
+- A captain may withdraw any of the contract's disputed stoppages, or a pending one that isn't a breakdown. Withdrawing is final.
+- Contracts, amendments and closed seasons are entered by staff, and not by either side. Staff can't take a seat, and a person has one post on each contract.
+- A contract's dates are in its time zone. An amendment takes effect at the start of its day, and a closed season includes its first and its last day. Times in replies are UTC.
+- Of two versions of the terms for one day, the one that was recorded last is in force. That's how a mistake in the terms is corrected.
+- A closed season doesn't repeat, so each year's is entered by its dates. One that's canceled stays listed, and counts as if it had never been entered.
+- Outside closed seasons, digging is allowed around the clock, every day.
+- Dates are in the years 2000 to 2999. Money has two decimal places, and an hourly rate is at most 100,000,000.
+- A contract holds up to 50,000 stoppages, 200 versions of its terms and 1,000 closed seasons, counting those that were withdrawn or canceled. One more gets 409. A note or a reason has up to 2,000 characters.

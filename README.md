@@ -1,3 +1,103 @@
 # Who Pays for Dredging Delays
 
-An HTTP service on Postgres that settles who pays for a dredger's delays. SPEC.md describes it.
+An HTTP service on Postgres for dredging contracts. Captains log stoppages, and the port's engineer accepts or disputes them. The service assigns each stopped minute to the port, the contractor or the weather, and returns a statement with the waiting pay and a deadline that skips closed seasons. NOTES.md lists the choices that were made where SPEC.md is silent.
+
+## Running it
+
+It needs Postgres 14 or later to be installed.
+
+    stet build
+    export ADMIN_TOKEN=$(openssl rand -hex 16)
+    kit/bin/with-database tmp/main &
+
+That serves http://127.0.0.1:8080 on a development database. In production, run the program by itself with `DATABASE_URL` and `ADMIN_TOKEN` set. `HOST` and `PORT` say where it listens, and `HOSTS` lists the names that it answers to.
+
+## An example
+
+This uses curl and jq. Staff enter a contract, its closed season and its people:
+
+```sh
+call() { curl -s "127.0.0.1:8080$3" -X "$2" -H "Authorization: Bearer $1" ${4:+--json "$4"}; }
+
+job=/contracts/$(call $ADMIN_TOKEN POST /contracts '{
+  "name": "North channel", "currency": "USD", "time_zone": "America/Los_Angeles",
+  "starts_on": "2026-01-01", "due_on": "2026-03-31",
+  "terms": {"precedence": ["contractor", "weather", "port"],
+            "port_pay_per_hour": 1200, "port_earns_time": true,
+            "weather_pay_per_hour": 0, "weather_earns_time": true}}' | jq .id)
+call $ADMIN_TOKEN POST $job/closed-seasons \
+  '{"name": "Salmon run", "first_day": "2026-04-01", "last_day": "2026-06-30"}'
+
+hire() {
+  id=$(call $ADMIN_TOKEN POST /accounts "{\"name\": \"$1\", \"role\": \"member\"}" | jq .id)
+  call $ADMIN_TOKEN PUT $job/seats/$id "{\"post\": \"$2\"}"
+  call $ADMIN_TOKEN POST /accounts/$id/token | jq -r .token
+}
+captain=$(hire Ann captain) engineer=$(hire Bo engineer)
+```
+
+The dredger waits four hours for a ship, and is broken down for half an hour of that:
+
+```sh
+ship=$(call $captain POST $job/stoppages '{"kind": "passing_ship",
+  "starts_at": "2026-01-10T08:00:00-08:00", "ends_at": "2026-01-10T12:00:00-08:00"}' | jq .id)
+pump=$(call $captain POST $job/stoppages '{"kind": "breakdown", "note": "Pump seal",
+  "starts_at": "2026-01-10T09:00:00-08:00", "ends_at": "2026-01-10T09:30:00-08:00"}' | jq .id)
+call $engineer POST $job/stoppages/$ship/accept
+call $engineer POST $job/stoppages/$pump/accept
+call $captain GET $job/statement
+```
+
+The statement's `award` is then:
+
+```json
+{"stopped_minutes": {"port": 210, "contractor": 30, "weather": 0, "total": 240},
+ "waiting_pay": 4200.00, "extra_minutes": 210,
+ "deadline": "2026-07-01T10:30:00Z", "completion_date": "2026-07-01"}
+```
+
+## Routes
+
+Send `Authorization: Bearer TOKEN`. `ADMIN_TOKEN` signs in as staff. Below, `…` is `/contracts/:id`. Its `GET` routes are open to staff and to anyone with a seat on that contract, and others get 404.
+
+| Route | Who | Body |
+|-|-|-|
+| `POST /accounts` | staff | `name`, and a `role` of `member` or `staff` |
+| `POST /accounts/:id/token` | staff | None. The last token that it issued for the account stops working |
+| `POST /contracts` | staff | `name`, `currency`, `time_zone`, `starts_on`, `due_on`, `terms` |
+| `PUT …/seats/:account` | staff | A `post` of `captain` or `engineer`. `DELETE` removes the seat |
+| `POST …/terms` | staff | `effective_on`, `terms` |
+| `POST …/closed-seasons` | staff | `name`, `first_day`, `last_day` |
+| `POST …/closed-seasons/:id/cancel` | staff | None |
+| `POST …/stoppages` | captain | A `kind` of `breakdown`, `passing_ship` or `rough_water`, `starts_at`, `ends_at`, and an optional `note` |
+| `POST …/stoppages/:id/accept` | engineer | None |
+| `POST …/stoppages/:id/dispute` | engineer | `reason` |
+| `POST …/stoppages/:id/withdraw` | captain | None |
+| `GET …`, `…/terms`, `…/closed-seasons`, `…/stoppages/:id`, `…/statement` | | |
+| `GET /contracts`, `…/seats`, `…/stoppages`, `…/stoppages/:id/decisions` | | Paged: pass a reply's `next` as `?after=`. Stoppages also take `?status=` |
+| `GET /healthz` | anyone | |
+
+A write that's sent again with the same `Idempotency-Key` header isn't done twice.
+
+## The statement
+
+- A breakdown is the contractor's, a passing ship is the port's, and rough water is the weather's. Where accepted stoppages overlap, the minute goes to the cause that's first in the `precedence` of the terms then in force.
+- The terms give the port's and the weather's minutes an hourly rate, and say whether they earn extra time. A minute earns no pay while the vessel is broken down, whoever it goes to, and earns nothing in a closed season.
+- `lines` shows each run of minutes with its `cause`, the other causes that it `overlaps`, its terms, and what it earned. `award` adds them up, and rounds pay once, with half a cent going up.
+- The work is first due at the end of `due_on`. The `deadline` moves on from there by the extra minutes, skipping closed seasons. `completion_date` is the port's date in the last minute before it.
+- `disputed` and `pending` each list their `stoppages`, which aren't in `lines`. Their `if_accepted` is what the whole award would be if those were accepted too.
+
+## What's checked
+
+**Proved,** for any stoppages, terms and closed seasons, once they've been loaded as minutes:
+
+- Every minute of an accepted stoppage is in exactly one line, and no other minute is in any. Its cause and what it earns follow the terms in force in that minute.
+- No line earns pay during a breakdown that hasn't been withdrawn, or earns anything in a closed season.
+- The award adds up the lines, and its pay is within half a cent of the exact sum.
+- The deadline leaves exactly the extra minutes of digging time, and is no later than that takes.
+- The disputed and the pending lists have exactly the stoppages with that status.
+- The table of allowed decisions never brings back a withdrawn stoppage, and never lets an accepted one or a pending breakdown be withdrawn.
+
+**Only tested:** which cause each kind of stoppage belongs to, loading the rows, turning the port's dates into minutes, writing the JSON, the `if_accepted` figures, who may call each route, and retries and races. The totals are also compared with a model that goes minute by minute, and a script runs a contract at every quota through the built program.
+
+**Checked at run time:** the database refuses to rewrite or delete a contract, its terms, a closed season, a stoppage or a decision, and keeps each stoppage's status equal to its last decision.
