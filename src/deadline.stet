@@ -33,7 +33,6 @@ pub fn extend(due: Minute, extra: Minute, closed: [Span]) -> Int {
     }
 
     proof all_open(closed, due, at, at + open)
-    proof all_closed(closed, due, at + open, run.to)
     left -= open
     at = run.to
   }
@@ -48,12 +47,4 @@ proof fn all_open(closed: [Span], due: Int, from: Int, to: Int) {
   claim open_minutes(closed, due, to) == open_minutes(closed, due, from) + to - from
 
   if from < to { all_open(closed, due, from, to - 1) }
-}
-
-proof fn all_closed(closed: [Span], due: Int, from: Int, to: Int) {
-  require due <= from <= to, every minute in from..to { covers(closed, minute) }
-  decreases to - from
-  claim open_minutes(closed, due, to) == open_minutes(closed, due, from)
-
-  if from < to { all_closed(closed, due, from, to - 1) }
 }

@@ -34,6 +34,7 @@ pub fn Cover.of(spans: [Span]) -> Cover {
   sorted = spans.sorted_by(span => span.from)
   var runs = List<Span>()
   for at, span in sorted {
+    // The runs so far are apart, so a span that starts no earlier can only join the last one.
     invariant are_apart(runs)
     invariant every run in runs {
       every later in sorted[at..] { run.from <= later.from }

@@ -108,6 +108,7 @@ pub fn assign(record: Record, counted: [Status]) -> List<Line> {
   layers = Layers.of(record, counted)
   var lines = List<Line>(), from: Minute = 0
   while from < end_of_time {
+    // The lines so far account for each minute before `from`, once.
     invariant are_in_order(lines)
     invariant every line in lines { line.span.to <= from and follows_terms(line) }
     invariant every minute: Int {
