@@ -47,27 +47,25 @@ fn set_aside(record: Record, due: Minute, status: Status) -> SetAside {
   }
 }
 
-spec fn adds_up(award: Award, lines: [Line], record: Record, due: Int) -> Bool {
-  minutes = award.minutes
-  sixtieths_of_a_cent =
-    lines.sum(line => (line.span.to - line.span.from) * line.remedy.pay_per_hour.units)
+spec fn length(line: Line) -> Int { line.span.to - line.span.from }
 
-  minutes.port
-      == lines.sum(line => if line.cause == :port { line.span.to - line.span.from } else { 0 })
-    and minutes.contractor == lines.sum(line => if line.cause == :contractor {
-      line.span.to - line.span.from
-    } else {
-      0
-    })
-    and minutes.weather
-      == lines.sum(line => if line.cause == :weather { line.span.to - line.span.from } else { 0 })
+spec fn assigned_to(lines: [Line], cause: Cause) -> Int {
+  lines.sum(line => if line.cause == cause { length(line) } else { 0 })
+}
+
+spec fn adds_up(award: Award, lines: [Line], record: Record, due: Int) -> Bool {
+  (minutes, ends) = (award.minutes, award.deadline)
+  sixtieths_of_a_cent = lines.sum(line => length(line) * line.remedy.pay_per_hour.units)
+  earned_minutes = lines.sum(line => if line.remedy.earns_time { length(line) } else { 0 })
+
+  minutes.port == assigned_to(lines, :port)
+    and minutes.contractor == assigned_to(lines, :contractor)
+    and minutes.weather == assigned_to(lines, :weather)
     and minutes.total == minutes.port + minutes.contractor + minutes.weather
     and -30 < award.waiting_pay.units * 60 - sixtieths_of_a_cent <= 30
-    and award.extra_minutes
-      == lines.sum(line => if line.remedy.earns_time { line.span.to - line.span.from } else { 0 })
-    and open_minutes(record.closed, due, award.deadline) == award.extra_minutes
-    and (award.deadline == due
-      or award.deadline > due and not covers(record.closed, award.deadline - 1))
+    and award.extra_minutes == earned_minutes
+    and open_minutes(record.closed, due, ends) == earned_minutes
+    and (ends == due or ends > due and not covers(record.closed, ends - 1))
 }
 
 fn add_up(lines: [Line], record: Record, due: Minute) -> Award {
