@@ -18,7 +18,7 @@ The spec is a short brief. These are the places where it is silent and the answe
 2. The contractor earns no waiting pay while its own vessel is broken down.
 3. Extra time is earned, and used up, only in minutes when digging is allowed.
 4. A disputed or pending stoppage earns nothing, and is shown separately.
-5. Only a contract's captains log its stoppages, only its engineers accept or dispute them, and nobody decides on a stoppage that they logged.
+5. Only a contract's captains log its stoppages, only its engineers accept or dispute them, and nobody accepts or disputes one that they logged.
 6. What was logged, decided or agreed is never rewritten.
 7. Nobody outside a contract, apart from the service's staff, sees or changes it.
 
