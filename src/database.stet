@@ -148,5 +148,38 @@ pub Migrations is db.Schema {
         """,
     ),
     db_rules.on_delete("season_is_kept", "closed_season", "false"),
+    db_rules.always(
+      "withdrawn_is_final",
+      "stoppage",
+      """
+        status = 'withdrawn' or not exists (
+          select 1 from decision where stoppage_id = stoppage.id and status = 'withdrawn')
+        """,
+    ),
+
+    // This is `may_become` again, for whatever saves a decision without asking it.
+    db_rules.on_insert(
+      "decision_follows_the_last",
+      "decision",
+      """
+        case coalesce(
+          (select status from decision where stoppage_id = new.stoppage_id and id < new.id
+            order by id desc limit 1),
+          'pending')
+        when 'pending' then new.status <> 'withdrawn'
+          or (select kind from stoppage where id = new.stoppage_id) <> 'breakdown'
+        when 'accepted' then new.status = 'disputed'
+        when 'disputed' then new.status in ('accepted', 'withdrawn')
+        else false end
+        """,
+    ),
+    db_rules.on_insert(
+      "nobody_reviews_their_own",
+      "decision",
+      """
+        new.status = 'withdrawn'
+          or new.decided_by <> (select logged_by from stoppage where id = new.stoppage_id)
+        """,
+    ),
   ]
 }

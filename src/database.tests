@@ -3,17 +3,33 @@ import keys
 import sql
 import server/scenarios
 import server/test_db
-import ./scenes { add_job, admin, terms_body, test_keys, with_server }
+import ./log_book { Kind, Status, may_become }
+import ./scenes { Person, add_job, admin, terms_body, test_keys, with_server }
 
 with scenarios
 with Keys, keys.KeyChecks = test_keys()
 
-fn breaks(rule: Str, statement: sql.Statement) -> Bool {
+// Returns none if the statement is saved.
+fn refusal(statement: sql.Statement) -> Text? {
   with db.Pool = db.new_pool(), db.Db = test_db.of_scene() {
-    db.transaction(tx => tx.execute(statement)) catch e { return e.detail().text().contains(rule) }
+    db.transaction(tx => tx.execute(statement)) catch e { return "{e.detail().text()}" }
   }
 
-  false
+  none
+}
+
+fn breaks(rule: Str, statement: sql.Statement) -> Bool {
+  refusal(statement) is some(why) and why.contains(rule)
+}
+
+// Saves a decision and the status that goes with it, as a route that checked nothing would.
+fn deciding(stoppage: Str, status: Status, by: Person) -> sql.Statement {
+  id = admin().get(stoppage).int_at("id")
+  """
+    with changed as (update stoppage set status = {status} where id = {id})
+    insert into decision (stoppage_id, status, reason, decided_by)
+    values ({id}, {status}, 'By hand.', {by.id})
+    """
 }
 
 test "what was logged or decided is never rewritten" {
@@ -54,5 +70,51 @@ test "a closed season can be canceled, and nothing else" {
     expect breaks("season_is_only_canceled", "update closed_season set last_day = '2027-07-31'")
     expect breaks("season_is_only_canceled", "update closed_season set canceled_at = null")
     expect breaks("season_is_kept", "delete from closed_season")
+  })
+}
+
+test "the database saves just the decisions that the table allows" {
+  with_server(() => {
+    job = add_job()
+    for kind in Kind.all {
+      for from in Status.all {
+        for to in [Status.accepted, :disputed, :withdrawn] {
+          by = if to is :withdrawn { job.captain } else { job.engineer }
+          decision = deciding(job.log_as(kind.name, from), to, by)
+          if may_become(kind, from, to) {
+            expect refusal(decision) is none
+          } else if from is :withdrawn and to is not :withdrawn {
+            expect breaks("withdrawn_is_final", decision)
+          } else {
+            expect breaks("decision_follows_the_last", decision)
+          }
+        }
+      }
+    }
+  })
+}
+
+test "a withdrawal can't be slipped in behind a later decision" {
+  with_server(() => {
+    job = add_job()
+    _ = job.log_as("passing_ship", :accepted)
+    expect breaks(
+      "withdrawn_is_final",
+      """
+        insert into decision (id, stoppage_id, status, decided_by)
+        select 0, id, 'withdrawn', logged_by from stoppage
+        """,
+    )
+  })
+}
+
+test "a captain who becomes an engineer has no say on what they logged" {
+  with_server(() => {
+    job = add_job()
+    ship = job.log_as("passing_ship", :pending)
+    expect job.seat(job.captain, "engineer").status() == 204
+    for status in [Status.accepted, :disputed] {
+      expect breaks("nobody_reviews_their_own", deciding(ship, status, job.captain))
+    }
   })
 }

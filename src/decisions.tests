@@ -1,7 +1,8 @@
 import keys
 import tasks
 import server/scenarios
-import ./scenes { add_job, admin, test_keys, with_server }
+import ./log_book { Kind }
+import ./scenes { Job, add_job, admin, test_keys, with_server }
 
 with scenarios
 with Keys, keys.KeyChecks = test_keys()
@@ -38,20 +39,50 @@ test "a captain withdraws a claim freely, and a breakdown only once it's dispute
   })
 }
 
+test "each decision is saved or refused as NOTES.md says, for every kind and status" {
+  with_server(() => {
+    job = add_job()
+    for kind in Kind.all {
+      for from in Status.all {
+        for to in [Status.accepted, :disputed, :withdrawn] {
+          is_allowed = match to {
+            :accepted => from is :pending | :disputed
+            :disputed => from is :pending | :accepted
+            else => from is :disputed or from is :pending and kind is not :breakdown
+          }
+
+          stoppage = job.log_as(kind.name, from)
+          expect job.decide(stoppage, to).status() == if is_allowed { 200 } else { 409 }
+          expect admin().get(stoppage).text_at("status")
+            == (if is_allowed { to } else { from }).name
+        }
+      }
+    }
+  })
+}
+
 test "nobody decides for the other side, or on a stoppage that they logged" {
   with_server(() => {
     (job, other) = (add_job("north"), add_job("south"))
     ship = job.log("passing_ship", "01-10T08:00", "01-10T09:00")
     expect job.captain.client.post("{ship}/accept", "").status() == 403
     expect admin().post("{ship}/accept", "").status() == 403
+    expect job.captain.client.post("{ship}/dispute", `{"reason":"No."}`).status() == 403
+    expect admin().post("{ship}/dispute", `{"reason":"No."}`).status() == 403
+    expect admin().post("{ship}/withdraw", "").status() == 403
     expect job.engineer.client.post("{ship}/withdraw", "").status() == 403
     expect other.accept(ship).status() == 404
     expect other.accept(ship.replace(job.path, other.path)).status() == 404
 
     expect job.seat(job.captain, "engineer").status() == 204
-    expect job.captain.client.post("{ship}/accept", "").status() == 403
+    promoted = Job { ..job, engineer: job.captain }
+    expect promoted.accept(ship).status() == 403 and promoted.dispute(ship).status() == 403
     expect admin().get(ship).text_at("status") == "pending"
-    expect job.accept(ship).status() == 200
+
+    // Nor can they overturn what another engineer has decided.
+    expect job.accept(ship).status() == 200 and promoted.dispute(ship).status() == 403
+    expect job.dispute(ship).status() == 200 and promoted.accept(ship).status() == 403
+    expect admin().get("{ship}/decisions").int_at("items.size") == 2
   })
 }
 

@@ -6,6 +6,7 @@ import server/db { Schema }
 import server/scenarios { Reply, TestClient, as_user }
 import server/test_db
 import ./database
+import ./log_book { Status }
 import ./main
 
 const admin_token: Str = "the admin's token for tests"
@@ -101,6 +102,24 @@ pub fn Job.dispute(self, stoppage: Str, reason: Str = "The gauge says otherwise.
 
 pub fn Job.withdraw(self, stoppage: Str) -> Reply {
   @captain.client.post("{stoppage}/withdraw", "")
+}
+
+// Sends the decision that leads to `status`, from the person whose job that is.
+pub fn Job.decide(self, stoppage: Str, status: Status) -> Reply {
+  match status {
+    :accepted => @accept(stoppage)
+    :disputed => @dispute(stoppage)
+    :withdrawn => @withdraw(stoppage)
+    :pending => panic("no decision leads back to pending")
+  }
+}
+
+// Logs a stoppage and takes it to `status`, and returns its path.
+pub fn Job.log_as(self, kind: Str, status: Status) -> Text {
+  stoppage = @log(kind, "01-10T08:00", "01-10T09:00")
+  if status is :withdrawn { expect @dispute(stoppage).status() == 200 }
+  if status is not :pending { expect @decide(stoppage, status).status() == 200 }
+  stoppage
 }
 
 pub fn amendment_body(effective_on: Str, terms: Str) -> Text {
