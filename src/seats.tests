@@ -1,6 +1,7 @@
 import keys
+import tasks
 import server/scenarios
-import ./scenes { add_job, admin, test_keys, with_server }
+import ./scenes { add_job, admin, stoppage_body, test_keys, with_server }
 
 with scenarios
 with Keys, keys.KeyChecks = test_keys()
@@ -32,5 +33,25 @@ test "only staff give out seats, one to a person, and take none themselves" {
     expect admin().put(own_seat, engineer).status() == 204
     seats = job.engineer.client.get("{job.path}/seats")
     expect seats.int_at("items.size") == 2 and seats.text_at("items.0.post") == "engineer"
+  })
+}
+
+test "a write that races with a change of post is saved whole, or refused" {
+  with_server(() => {
+    job = add_job()
+    ship = job.log("passing_ship", "01-10T08:00", "01-10T09:00")
+    swell = stoppage_body("rough_water", "01-11T08:00", "01-11T09:00")
+    statuses = simulate(only: [], () => tasks.map_index(4, i => match i {
+      0 => job.captain.client.post("{job.path}/stoppages", swell).status()
+      1 => job.accept(ship).status()
+      2 => job.seat(job.captain, "engineer").status()
+      else => job.seat(job.engineer, "captain").status()
+    }))
+
+    logged = admin().get("{job.path}/stoppages").int_at("items.size")
+    decided = admin().get("{ship}/decisions").int_at("items.size")
+    expect (statuses[0], logged) is (201, 2) | (403, 1)
+    expect (statuses[1], decided) is (200, 1) | (403, 0)
+    expect statuses[2..] == [204, 204]
   })
 }
