@@ -1,0 +1,132 @@
+// A client that hears nothing sends its write again, under the same idempotency key.
+import keys
+import tasks
+import server/scenarios { Call, Reply, TestClient }
+import ./log_book { Status }
+import ./scenes { Job, add_job, admin, amendment_body, contract_body, season_body }
+import ./scenes { terms_body, test_keys, with_server }
+
+with scenarios
+with Keys, keys.KeyChecks = test_keys()
+
+fn keyed(client: TestClient, path: Str, body: Str = "") -> Call {
+  client.with_header("idempotency-key", "k").new_request("POST", path, body)
+}
+
+// Sends a call while the server may crash or lose the database's replies, and then again. Returns
+// the second reply, which has to repeat the first if that was a success.
+fn retried(call: Call) -> Reply {
+  first = simulate(only: [:lost_reply, :crash], () => call.send())
+  again = call.send()
+  if first.end is :status(200 | 201) { expect again.body == first.body }
+  again
+}
+
+fn decision(job: Job, stoppage: Str, status: Status) -> Call {
+  match status {
+    :accepted => keyed(job.engineer.client, "{stoppage}/accept")
+    :disputed => keyed(job.engineer.client, "{stoppage}/dispute", `{"reason":"No ship called."}`)
+    else => keyed(job.captain.client, "{stoppage}/withdraw")
+  }
+}
+
+fn amendment(job: Job) -> Call {
+  keyed(admin(), "{job.path}/terms", amendment_body("2027-02-01", terms_body(port_pay: "9")))
+}
+
+fn season(job: Job) -> Call {
+  keyed(admin(), "{job.path}/closed-seasons", season_body("2027-04-01", "2027-06-30"))
+}
+
+fn count(path: Str) -> Int { admin().get(path).int_at("size") }
+
+test "a decision is saved once, even if a reply is lost" {
+  status = each(Status.accepted, :disputed, :withdrawn)
+  with_server(() => {
+    job = add_job()
+    ship = job.log_as("passing_ship", :pending)
+    again = retried(decision(job, ship, status))
+    expect again.status() == 200 and again.text_at("status") == status.name
+    expect admin().get(ship).text_at("status") == status.name
+    expect admin().get("{ship}/decisions").int_at("items.size") == 1
+  })
+}
+
+test "an amendment is saved once, even if a reply is lost" {
+  with_server(() => {
+    job = add_job()
+    expect retried(amendment(job)).status() == 201
+    expect count("{job.path}/terms") == 2
+  })
+}
+
+test "a closed season is saved once, even if a reply is lost" {
+  with_server(() => {
+    job = add_job()
+    expect retried(season(job)).status() == 201
+    expect count("{job.path}/closed-seasons") == 1
+  })
+}
+
+test "a contract is saved once, with its terms, even if a reply is lost" {
+  with_server(() => {
+    id = retried(keyed(admin(), "/contracts", contract_body())).int_at("id")
+    expect admin().get("/contracts").int_at("items.size") == 1
+    expect count("/contracts/{id}/terms") == 1
+  })
+}
+
+test "a retry that overtakes its first try is saved once" {
+  with_server(() => {
+    job = add_job()
+    call = amendment(job)
+    replies = simulate(only: [], () => tasks.map_index(2, _ => call.send()))
+    expect replies.all(reply => reply.status() == 201 and reply.body == replies[0].body)
+    expect count("{job.path}/terms") == 2
+  })
+}
+
+test "a late retry doesn't overturn a later dispute" {
+  with_server(() => {
+    job = add_job()
+    ship = job.log_as("passing_ship", :pending)
+    acceptance = decision(job, ship, :accepted)
+    expect acceptance.send().status() == 200 and job.dispute(ship).status() == 200
+    expect acceptance.send().status() == 200
+    expect admin().get(ship).text_at("status") == "disputed"
+  })
+}
+
+test "a late retry doesn't undo a correction of the terms" {
+  with_server(() => {
+    job = add_job()
+    expect job.accept(job.log("passing_ship", "02-10T08:00", "02-10T09:00")).status() == 200
+    expect amendment(job).send().status() == 201
+    expect job.amend("2027-02-01", terms_body(port_pay: "900")).status() == 201
+    expect amendment(job).send().status() == 201
+    expect admin().get("{job.path}/statement").json_at("award.waiting_pay") == "900.00"
+  })
+}
+
+test "a late retry doesn't bring back a canceled season" {
+  with_server(() => {
+    job = add_job()
+    id = season(job).send().int_at("id")
+    expect admin().post("{job.path}/closed-seasons/{id}/cancel", "").status() == 200
+    expect season(job).send().int_at("id") == id
+    expect count("{job.path}/closed-seasons") == 1
+    expect admin().get("{job.path}/closed-seasons").contains("canceled_at")
+  })
+}
+
+test "someone who has left isn't sent the stoppage again by retrying" {
+  with_server(() => {
+    job = add_job()
+    acceptance = decision(job, job.log_as("passing_ship", :pending), :accepted)
+    expect acceptance.send().status() == 200
+    expect admin().delete("{job.path}/seats/{job.engineer.id}").status() == 204
+    again = acceptance.send()
+    expect again.status() == 409 and again.text_at("code") == "already_done"
+    expect not again.contains("passing_ship")
+  })
+}
