@@ -1,8 +1,10 @@
 import keys
 import server/access_test { Customer }
+import server/request_search
 import server/scenarios
 import server/test_db
-import ./scenes { add_job, add_person, admin, terms_body, test_keys, with_server }
+import server/two_worlds
+import ./scenes { add_job, add_person, admin, contract_body, terms_body, test_keys, with_server }
 
 with scenarios
 with Keys, keys.KeyChecks = test_keys()
@@ -10,7 +12,15 @@ with Keys, keys.KeyChecks = test_keys()
 fn set_up_contract(name: Str) -> Customer {
   (job, spare) = (add_job(name), add_person("{name} spare"))
   _ = job.seat(spare, "engineer")
-  _ = job.amend("2027-02-01", terms_body())
+  for terms in [
+    terms_body(["port", "contractor", "weather"]),
+    terms_body(["weather", "port", "contractor"], earns_time: false),
+    terms_body(),
+  ] {
+    expect job.amend("2027-02-01", terms).status() == 201
+    expect admin().post("/contracts", contract_body(name, terms: terms)).status() == 201
+  }
+
   _ = job.close("2027-04-01", "2027-06-30", name)
   _ = job.accept(job.log("passing_ship", "01-10T08:00", "01-10T09:00", name))
   _ = job.dispute(job.log("rough_water", "01-11T08:00", "01-11T09:00", name), name)
@@ -45,4 +55,34 @@ fn set_up_contract(name: Str) -> Customer {
 test "each route keeps contracts apart" {
   set_time_limit(5m)
   access_test.run(with_server, set_up_contract, read_rows: test_db.rows)
+}
+
+// The database refuses a write that breaks one of its rules, so a route that tried one gets a 500.
+test "no run of requests breaks a rule or gets a 500" (seed: request_search.Seed) {
+  set_time_limit(5m)
+  request_search.run(with_server, seed, set_up_contract, requests: 200)
+}
+
+// The first test knows a leak by its text. This one would also notice one in a total or a refusal.
+// Both worlds add as many rows, since ids run across all contracts and give that number away.
+test "an outsider can't tell what was logged, decided or agreed on a contract" {
+  set_time_limit(5m)
+  two_worlds.run(with_server, worlds => {
+    (job, other) = (add_job("north"), add_job("south"))
+    _ = other.log_as("passing_ship", :accepted)
+    _ = worlds.secretly_either(
+      owner: job.engineer.client,
+      outsiders: [other.captain.client, other.engineer.client],
+      () => {
+        _ = job.close("2027-01-01", "2027-01-02")
+        _ = job.amend("2027-01-05", terms_body(port_pay: "1"))
+        job.accept(job.log("breakdown", "01-10T08:00", "01-10T09:00"))
+      },
+      () => {
+        _ = job.close("2027-01-08", "2027-12-31")
+        _ = job.amend("2027-02-05", terms_body(port_pay: "2"))
+        job.withdraw(job.log("rough_water", "01-11T08:00", "01-11T12:00"))
+      },
+    )
+  })
 }

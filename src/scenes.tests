@@ -37,24 +37,29 @@ pub fn terms_body(
   precedence: [Str] = ["contractor", "weather", "port"],
   port_pay: Str = "1200.00",
   weather_pay: Str = "0.00",
+  earns_time: Bool = true,
 ) -> Text {
   json.object()
     .put("precedence", precedence)
     .raw("port_pay_per_hour", port_pay)
-    .put("port_earns_time", true)
+    .put("port_earns_time", earns_time)
     .raw("weather_pay_per_hour", weather_pay)
-    .put("weather_earns_time", true)
+    .put("weather_earns_time", earns_time)
     .finish()
 }
 
-pub fn contract_body(name: Str = "North channel", time_zone: Str = "UTC") -> Text {
+pub fn contract_body(
+  name: Str = "North channel",
+  time_zone: Str = "UTC",
+  terms: Str = terms_body(),
+) -> Text {
   json.object()
     .put("name", name)
     .put("currency", "USD")
     .put("time_zone", time_zone)
     .put("starts_on", "2027-01-01")
     .put("due_on", "2027-03-31")
-    .raw("terms", terms_body())
+    .raw("terms", terms)
     .finish()
 }
 
