@@ -30,6 +30,7 @@ The spec is a short brief. These are the places where it is silent and the answe
 - A captain may withdraw any of the contract's disputed stoppages, or a pending one that isn't a breakdown. Withdrawing is final.
 - Contracts, amendments and closed seasons are entered by staff, and not by either side. Staff can't take a seat, and a person has one post on each contract.
 - A contract's dates are in its time zone. An amendment takes effect at the start of its day, and a closed season includes its first and its last day. Times in replies are UTC.
+- A day begins the first time that the port's clocks reach it, and lasts until the next one begins. Pay and extra time count real minutes, so a day when the clocks change may have 23 or 25 hours of them.
 - Of two versions of the terms for one day, the one that was recorded last is in force. That's how a mistake in the terms is corrected.
 - A closed season doesn't repeat, so each year's is entered by its dates. One that's canceled stays listed, and counts as if it had never been entered.
 - Outside closed seasons, digging is allowed around the clock, every day.

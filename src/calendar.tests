@@ -13,3 +13,31 @@ test "a day is as long as the port's clocks make it" {
 test "the first and the last days fit, at either end of the world" {
   expect minutes_in(each("Etc/GMT-14", "Etc/GMT+12"), each("2000-01-01", "2999-12-31")) == 24 * 60
 }
+
+test "in every zone, the days around each change of the clocks begin when the port's date does" {
+  set_time_limit(120s)
+  for name in tzdata.names() {
+    local = Calendar(name)
+    var after = local.start_of(day("2000-01-03"))
+    while local.zone.next_change(after) is some(change)
+        and change < local.start_of(day("2040-01-01")) {
+      changed_on = local.date_of(minute_at(change))
+      for days in -1..=1 {
+        date = changed_on.plus_days(days) else panic("that's a date")
+        first = local.first_minute(date)
+        expect instant(first).moment() == local.start_of(date)
+        expect local.date_of(first - 1) < date <= local.date_of(first)
+        expect local.date_of(local.minute_after(date) - 1) <= date
+        expect local.date_of(local.minute_after(date)) > date
+      }
+
+      after = change
+    }
+  }
+}
+
+// Until 2011, Newfoundland's clocks went back from 00:01 to 23:01.
+test "a day that has begun doesn't begin again" {
+  expect minutes_in("America/St_Johns", "2010-11-06") == 24 * 60
+  expect minutes_in("America/St_Johns", "2010-11-07") == 25 * 60
+}

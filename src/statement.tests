@@ -113,6 +113,52 @@ test "a closed season runs from the port's midnight to the end of its last day" 
   })
 }
 
+// Los Angeles goes from UTC-8 to UTC-7 on 2027-03-14, and back on 2027-11-07.
+test "terms and a closed season keep to the port's midnight when the clocks go forward" {
+  with_server(() => {
+    scenarios.move_clock(30 * 24h)
+    job = add_job(time_zone: "America/Los_Angeles")
+    _ = job.close("2027-03-14", "2027-03-14")
+    _ = job.amend("2027-03-15", terms_body(port_pay: "60"))
+    log_accepted(job, "passing_ship", "03-14T07:00", "03-15T09:00")
+
+    shown = statement_of(job)
+    expect shown.text_at("lines.1.starts_at") == "2027-03-14T08:00:00Z"
+    expect shown.int_at("lines.1.minutes") == 23 * 60
+    expect shown.text_at("lines.2.starts_at") == "2027-03-15T07:00:00Z"
+    expect shown.json_at("award.waiting_pay") == "1320.00"
+    expect shown.int_at("award.extra_minutes") == 3 * 60
+  })
+}
+
+test "extra time is counted in real minutes when the clocks go back" {
+  with_server(() => {
+    job = add_job(time_zone: "America/Los_Angeles")
+    _ = job.close("2027-04-01", "2027-11-06")
+    log_accepted(job, "rough_water", "01-10T08:00", "01-11T09:00")
+    whole_day = statement_of(job)
+    expect whole_day.text_at("award.deadline") == "2027-11-08T08:00:00Z"
+    expect whole_day.text_at("award.completion_date") == "2027-11-07"
+
+    log_accepted(job, "rough_water", "01-12T08:00", "01-12T08:01")
+    expect statement_of(job).text_at("award.completion_date") == "2027-11-08"
+
+    _ = job.close("2027-11-07", "2027-11-07")
+    expect statement_of(job).text_at("award.deadline") == "2027-11-09T09:01:00Z"
+  })
+}
+
+test "a deadline can pass the last day that a contract can name" {
+  with_server(() => {
+    job = add_job(time_zone: "Etc/GMT+12")
+    _ = job.close("2027-04-01", "2999-12-31")
+    log_accepted(job, "rough_water", "01-10T08:00", "01-10T08:01")
+    shown = statement_of(job)
+    expect shown.text_at("award.deadline") == "3000-01-01T12:01:00Z"
+    expect shown.text_at("award.completion_date") == "3000-01-01"
+  })
+}
+
 test "one contract's stoppages, terms and seasons don't reach another's statement" {
   with_server(() => {
     (north, south) = (add_job("north"), add_job("south"))
