@@ -67,7 +67,12 @@ pub fn contract_body(
 pub data Job { path: Text, captain: Person, engineer: Person }
 
 pub fn add_job(name: Str = "north", time_zone: Str = "UTC") -> Job {
-  id = admin().post("/contracts", contract_body(name, time_zone)).int_at("id")
+  add_job_from(contract_body(name, time_zone))
+}
+
+pub fn add_job_from(body: Str) -> Job {
+  added = admin().post("/contracts", body)
+  (id, name) = (added.int_at("id"), added.text_at("name"))
   job = Job {
     path: "/contracts/{id}",
     captain: add_person("{name} captain"),
@@ -119,11 +124,16 @@ pub fn Job.decide(self, stoppage: Str, status: Status) -> Reply {
   }
 }
 
-// Logs a stoppage and takes it to `status`, and returns its path.
-pub fn Job.log_as(self, kind: Str, status: Status) -> Text {
-  stoppage = @log(kind, "01-10T08:00", "01-10T09:00")
+// Makes the decisions that take a pending stoppage of any kind to `status`.
+pub fn Job.take_to(self, stoppage: Str, status: Status) {
   if status is :withdrawn { expect @dispute(stoppage).status() == 200 }
   if status is not :pending { expect @decide(stoppage, status).status() == 200 }
+}
+
+// Returns the new stoppage's path.
+pub fn Job.log_as(self, kind: Str, status: Status) -> Text {
+  stoppage = @log(kind, "01-10T08:00", "01-10T09:00")
+  @take_to(stoppage, status)
   stoppage
 }
 
