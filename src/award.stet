@@ -2,6 +2,7 @@
 import ./deadline { extend, open_minutes }
 import ./log_book { Entry, Status }
 import ./minutes { Minute, covers }
+import ./owed { accepts_all, is_owed, same_award, sum_is_owed }
 import ./terms { Cause, Money }
 import ./timeline { Line, Record, assign, is_assigned }
 
@@ -31,9 +32,16 @@ pub fn settle(record: Record, due: Minute) -> Settlement {
   claim result.disputed.entries == record.entries.filter(entry => entry.status == :disputed)
   claim result.pending.entries == record.entries.filter(entry => entry.status == :pending)
 
+  // Each award is what its minutes are worth, one by one.
+  claim is_owed(result.award, record, [:accepted], due)
+  claim is_owed(result.disputed.if_accepted, record, [:accepted, :disputed], due)
+  claim is_owed(result.pending.if_accepted, record, [:accepted, :pending], due)
+
   lines = assign(record, [:accepted])
+  award = add_up(lines, record, due)
+  proof sum_is_owed(award, lines, record, [:accepted], due)
   Settlement {
-    award: add_up(lines, record, due),
+    award,
     lines,
     disputed: set_aside(record, due, :disputed),
     pending: set_aside(record, due, :pending),
@@ -41,10 +49,29 @@ pub fn settle(record: Record, due: Minute) -> Settlement {
 }
 
 fn set_aside(record: Record, due: Minute, status: Status) -> SetAside {
-  SetAside {
-    entries: record.entries.filter(entry => entry.status == status),
-    if_accepted: add_up(assign(record, [:accepted, status]), record, due),
+  claim result.entries == record.entries.filter(entry => entry.status == status)
+  claim is_owed(result.if_accepted, record, [:accepted, status], due)
+
+  lines = assign(record, [:accepted, status])
+  if_accepted = add_up(lines, record, due)
+  proof sum_is_owed(if_accepted, lines, record, [:accepted, status], due)
+  SetAside { entries: record.entries.filter(entry => entry.status == status), if_accepted }
+}
+
+// Neither side is surprised: accepting those stoppages gives the very award that they were shown.
+pub proof fn if_accepted_comes_true(before: Record, status: Status, after: Record, due: Minute) {
+  require status is :disputed | :pending, accepts_all(before, status, after)
+  claim if settle(before, due) returns shown and settle(after, due) returns given {
+    given.award == shown_for(shown, status)
   }
+
+  if settle(before, due) returns shown and settle(after, due) returns given {
+    same_award(shown_for(shown, status), given.award, before, status, after, due)
+  }
+}
+
+spec fn shown_for(settled: Settlement, status: Status) -> Award {
+  if status is :disputed { settled.disputed.if_accepted } else { settled.pending.if_accepted }
 }
 
 spec fn length(line: Line) -> Int { line.span.to - line.span.from }
@@ -53,7 +80,7 @@ spec fn assigned_to(lines: [Line], cause: Cause) -> Int {
   lines.sum(line => if line.cause == cause { length(line) } else { 0 })
 }
 
-spec fn adds_up(award: Award, lines: [Line], record: Record, due: Int) -> Bool {
+pub spec fn adds_up(award: Award, lines: [Line], record: Record, due: Int) -> Bool {
   (minutes, ends) = (award.minutes, award.deadline)
   sixtieths_of_a_cent = lines.sum(line => length(line) * line.remedy.pay_per_hour.units)
   earned_minutes = lines.sum(line => if line.remedy.earns_time { length(line) } else { 0 })

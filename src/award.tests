@@ -35,6 +35,13 @@ test "the longest wait at the highest rate is paid exactly" {
   expect pay_for([ship(0, end_of_time)], 100_000_000) == 908_333_333_333_333.33
 }
 
+test "accepting a stoppage can lower the pay, if its cause comes first and pays less" {
+  swell = Entry { ..ship(0, 30), kind: :rough_water, status: :disputed }
+  settled =
+    settle(Record { entries: [ship(0, 60), swell], schedule: ships_pay(100), closed: [] }, 1000)
+  expect settled.award.waiting_pay == 100 and settled.disputed.if_accepted.waiting_pay == 50
+}
+
 // ## A slow model, written from README.md, that looks at each minute by itself
 
 type Early = Int where 0 <= it <= 40

@@ -48,3 +48,15 @@ proof fn all_open(closed: [Span], due: Int, from: Int, to: Int) {
 
   if from < to { all_open(closed, due, from, to - 1) }
 }
+
+// Two different deadlines can't both leave the same digging time and end on an open minute.
+pub proof fn later_gives_more(closed: [Span], due: Int, early: Int, late: Int) {
+  require due <= early <= late
+  decreases late - early
+  claim open_minutes(closed, due, early) <= open_minutes(closed, due, late)
+  claim if early < late and not covers(closed, late - 1) {
+    open_minutes(closed, due, early) < open_minutes(closed, due, late)
+  }
+
+  if early < late { later_gives_more(closed, due, early, late - 1) }
+}

@@ -37,7 +37,7 @@ pub spec fn is_broken_down(entries: [Entry], minute: Int) -> Bool {
   }
 }
 
-spec fn hold_at(facts: Facts, record: Record, counted: [Status], minute: Int) -> Bool {
+pub spec fn hold_at(facts: Facts, record: Record, counted: [Status], minute: Int) -> Bool {
   facts.causes.has(:port) == is_stopped_by(record.entries, counted, :port, minute)
     and facts.causes.has(:contractor) == is_stopped_by(record.entries, counted, :contractor, minute)
     and facts.causes.has(:weather) == is_stopped_by(record.entries, counted, :weather, minute)
@@ -46,7 +46,7 @@ spec fn hold_at(facts: Facts, record: Record, counted: [Status], minute: Int) ->
     and facts.is_closed == covers(record.closed, minute)
 }
 
-spec fn follows_terms(line: Line) -> Bool {
+pub spec fn follows_terms(line: Line) -> Bool {
   (facts, terms) = (line.facts, line.facts.period.terms)
   (rate, earns_time) = match line.cause {
     :port => (terms.port_pay_per_hour.units, terms.port_earns_time)
