@@ -108,25 +108,9 @@ proof fn lines_agree(
   if lines.last() is some(last) {
     (from, to) = (last.span.from, last.span.to)
     lines_agree(lines[..lines.size - 1], record, counted, measure, from)
-    prove every minute in from..to {
-      worth_of_minute(record, counted, measure, minute) == per_minute(last, measure)
-    } by {
-      line_agrees(last, record, counted, measure, minute)
-    }
-
     steady(record, counted, measure, from, to, per_minute(last, measure))
     steady(record, counted, measure, to, until, 0)
-  } else {
-    steady(record, counted, measure, 0, until, 0)
   }
-}
-
-proof fn line_agrees(line: Line, record: Record, counted: [Status], measure: Measure, minute: Int) {
-  require follows_terms(line), hold_at(line.facts, record, counted, minute)
-  claim worth_of_minute(record, counted, measure, minute) == per_minute(line, measure)
-
-  prove terms_at(record, minute) == line.facts.period.terms
-  prove cause_at(record, counted, minute) == some(line.cause)
 }
 
 proof fn steady(
@@ -205,9 +189,5 @@ proof fn accepting_agrees(
   if until > 0 {
     accepting_agrees(before, status, after, measure, until - 1)
     prove is_broken_down(before.entries, until - 1) == is_broken_down(after.entries, until - 1)
-    prove every cause: Cause {
-      is_stopped_by(before.entries, [:accepted, status], cause, until - 1)
-        == is_stopped_by(after.entries, [:accepted], cause, until - 1)
-    }
   }
 }
