@@ -9,10 +9,11 @@ import ./amendments
 import ./award { Award, SetAside, StoppedMinutes, settle }
 import ./calendar { Calendar, instant }
 import ./contracts { Contract }
+import ./dated
 import ./log_book { Entry, Kind }
 import ./seasons
 import ./stoppages
-import ./terms { Cause, Money, Period }
+import ./terms { Cause, Money }
 import ./timeline { Line, Record }
 
 pub fn add_routes(edit router: http.Router<Text>) {
@@ -28,14 +29,8 @@ fn show_statement(reader: Reader, request: http.Request) -> http.Response {
 fn load(reader: Reader, edit tx: Tx) -> (Contract, Record) {
   contract = contracts.load(reader, edit tx)
   local = contract.calendar()
-  schedule = amendments.load_all(reader, edit tx).map(version => {
-    Period { id: version.id, from: local.first_minute(version.effective_on), terms: version.terms }
-  })
-
-  closed = seasons.load_all(reader, edit tx)
-    .filter(season => season.canceled_at is none)
-    .filter_map(season => local.span_of(season.first_day, season.last_day))
-
+  schedule = dated.schedule_of(amendments.load_all(reader, edit tx), local)
+  closed = dated.closed_spans(seasons.load_all(reader, edit tx), local)
   (contract, Record { entries: stoppages.load_entries(reader, edit tx), schedule, closed })
 }
 
