@@ -1,5 +1,5 @@
 // Adds up what a contract's stoppages have earned, and sets aside those that aren't accepted.
-import ./deadline { extend, open_minutes }
+import ./deadline { Deadline, extend, open_minutes }
 import ./log_book { Entry, Status }
 import ./minutes { Minute, covers }
 import ./owed { accepts_all, is_owed, same_award, sum_is_owed }
@@ -9,7 +9,12 @@ import ./timeline { Line, Record, assign, is_assigned }
 pub data StoppedMinutes { port: Int, contractor: Int, weather: Int, total: Int }
 
 // `deadline` is the first minute that's too late.
-pub data Award { minutes: StoppedMinutes, waiting_pay: Money, extra_minutes: Int, deadline: Int }
+pub data Award {
+  minutes: StoppedMinutes,
+  waiting_pay: Money,
+  extra_minutes: Int,
+  deadline: Deadline,
+}
 
 // Stoppages that earn nothing yet, and what the whole award would be if they were all accepted.
 pub data SetAside { entries: List<Entry>, if_accepted: Award }
@@ -74,9 +79,9 @@ spec fn shown_for(settled: Settlement, status: Status) -> Award {
   if status is :disputed { settled.disputed.if_accepted } else { settled.pending.if_accepted }
 }
 
-spec fn length(line: Line) -> Int { line.span.to - line.span.from }
+pub spec fn length(line: Line) -> Int { line.span.to - line.span.from }
 
-spec fn assigned_to(lines: [Line], cause: Cause) -> Int {
+pub spec fn assigned_to(lines: [Line], cause: Cause) -> Int {
   lines.sum(line => if line.cause == cause { length(line) } else { 0 })
 }
 

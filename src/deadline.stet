@@ -1,5 +1,8 @@
 // Moves a deadline later by extra time, which only passes while digging is allowed.
-import ./minutes { Cover, Minute, Span, covers }
+import ./minutes { Cover, Minute, Span, covers, end_of_time }
+
+// Extra time can carry it past the last date that a contract can name.
+pub type Deadline = Int where 0 <= it <= 2 * end_of_time
 
 // The number of minutes in `from..to` when digging is allowed.
 pub spec fn open_minutes(closed: [Span], from: Int, to: Int) -> Int {
@@ -10,7 +13,7 @@ pub spec fn open_minutes(closed: [Span], from: Int, to: Int) -> Int {
 }
 
 // Returns the new deadline. Like `due`, it's the first minute that's too late.
-pub fn extend(due: Minute, extra: Minute, closed: [Span]) -> Int {
+pub fn extend(due: Minute, extra: Minute, closed: [Span]) -> Deadline {
   // The contractor gets exactly the extra time to dig in.
   claim result >= due and open_minutes(closed, due, result) == extra
 

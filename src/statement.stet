@@ -6,7 +6,7 @@ import server/http
 import server/verbs { Verbs }
 import ./access { Reader }
 import ./amendments
-import ./award { Award, SetAside, StoppedMinutes, settle }
+import ./award { Award, SetAside, StoppedMinutes, assigned_to, length, settle }
 import ./calendar { Calendar, instant }
 import ./contracts { Contract }
 import ./dated
@@ -43,12 +43,38 @@ data Statement is Json {
 }
 
 fn Statement.of(contract: Contract, record: Record) -> Statement {
+  // It shows what was settled, with the work first due at the end of `due_on`.
+  claim if settle(record, contract.calendar().minute_after(contract.due_on)) returns settled {
+    shows_award(result.award, settled.award)
+      and shows_award(result.disputed.if_accepted, settled.disputed.if_accepted)
+      and shows_award(result.pending.if_accepted, settled.pending.if_accepted)
+      and shows_entries(result.disputed.stoppages, settled.disputed.entries)
+      and shows_entries(result.pending.stoppages, settled.pending.entries)
+      and result.lines.size == settled.lines.size
+      and every at in 0..result.lines.size { shows_line(result.lines[at], settled.lines[at]) }
+  }
+
+  // Someone who checks the award against the lines that they were sent finds nothing amiss.
+  claim result.award.stopped_minutes.total == result.lines.sum(line => line.minutes)
+  claim result.award.extra_minutes == result.lines.sum(line => line.extra_minutes)
+  claim -30
+    < result.award.waiting_pay.units * 60
+      - result.lines.sum(line => line.minutes * line.pay_per_hour.units)
+    <= 30
+  claim every line in result.lines {
+    (if line.broken_down or line.closed_season or line.cause == :contractor {
+      line.pay_per_hour == 0
+    }) and (if line.closed_season or line.cause == :contractor { line.extra_minutes == 0 })
+  }
+
   local = contract.calendar()
   settled = settle(record, local.minute_after(contract.due_on))
+  lines = settled.lines.map(LineView.of)
+  proof same_sums(lines, settled.lines)
   Statement {
     contract,
     award: AwardView.of(settled.award, local),
-    lines: settled.lines.map(LineView.of),
+    lines,
     disputed: SetAsideView.of(settled.disputed, local),
     pending: SetAsideView.of(settled.pending, local),
   }
@@ -64,6 +90,8 @@ data AwardView {
 }
 
 fn AwardView.of(earned: Award, local: Calendar) -> AwardView {
+  claim shows_award(result, earned)
+
   AwardView {
     stopped_minutes: earned.minutes,
     waiting_pay: earned.waiting_pay,
@@ -87,6 +115,8 @@ data LineView {
 }
 
 fn LineView.of(line: Line) -> LineView {
+  claim shows_line(result, line)
+
   LineView {
     starts_at: instant(line.span.from),
     ends_at: instant(line.span.to),
@@ -128,4 +158,44 @@ fn EntryView.of(entry: Entry) -> EntryView {
     ends_at: instant(entry.span.to),
     minutes: entry.span.size(),
   }
+}
+
+// ## For the claims
+
+spec fn is_minute(at: Timestamp, minute: Int) -> Bool { at.to_parts() == (minute * 60, 0) }
+
+spec fn shows_award(view: AwardView, earned: Award) -> Bool {
+  view.stopped_minutes == earned.minutes
+    and view.waiting_pay == earned.waiting_pay
+    and view.extra_minutes == earned.extra_minutes
+    and is_minute(view.deadline, earned.deadline)
+}
+
+spec fn shows_line(view: LineView, line: Line) -> Bool {
+  is_minute(view.starts_at, line.span.from)
+    and is_minute(view.ends_at, line.span.to)
+    and view.minutes == line.span.to - line.span.from
+    and view.cause == line.cause
+    and view.terms_id == line.facts.period.id
+    and view.broken_down == line.facts.is_broken_down
+    and view.closed_season == line.facts.is_closed
+    and view.pay_per_hour == line.remedy.pay_per_hour
+    and view.extra_minutes == (if line.remedy.earns_time { view.minutes } else { 0 })
+}
+
+spec fn shows_entries(views: [EntryView], entries: [Entry]) -> Bool {
+  views.size == entries.size and every at in 0..views.size { views[at].id == entries[at].id }
+}
+
+proof fn same_sums(views: [LineView], lines: [Line]) {
+  require views.size == lines.size, every at in 0..lines.size { shows_line(views[at], lines[at]) }
+  decreases lines.size
+  claim views.sum(view => view.minutes)
+    == assigned_to(lines, :port) + assigned_to(lines, :contractor) + assigned_to(lines, :weather)
+  claim views.sum(view => view.extra_minutes)
+    == lines.sum(line => if line.remedy.earns_time { length(line) } else { 0 })
+  claim views.sum(view => view.minutes * view.pay_per_hour.units)
+    == lines.sum(line => length(line) * line.remedy.pay_per_hour.units)
+
+  if lines.size > 0 { same_sums(views[..lines.size - 1], lines[..lines.size - 1]) }
 }
