@@ -61,10 +61,16 @@ fn Statement.of(contract: Contract, record: Record) -> Statement {
     < result.award.waiting_pay.units * 60
       - result.lines.sum(line => line.minutes * line.pay_per_hour.units)
     <= 30
+
+  // No line asks the port to pay for a breakdown, or earns anything when nobody could dig.
   claim every line in result.lines {
-    (if line.broken_down or line.closed_season or line.cause == :contractor {
-      line.pay_per_hour == 0
-    }) and (if line.closed_season or line.cause == :contractor { line.extra_minutes == 0 })
+    if line.broken_down { line.pay_per_hour == 0 }
+  }
+
+  claim every line in result.lines {
+    if line.closed_season or line.cause == :contractor {
+      line.pay_per_hour == 0 and line.extra_minutes == 0
+    }
   }
 
   local = contract.calendar()
