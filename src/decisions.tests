@@ -98,3 +98,25 @@ test "when a stoppage is accepted and withdrawn at once, only one of those happe
     expect admin().get("{ship}/decisions").int_at("items.size") == 1
   })
 }
+
+test "decisions that race are saved as if they'd taken turns" {
+  with_server(() => {
+    job = add_job()
+    breakdown = job.log_as("breakdown", :pending)
+    sent = [Status.accepted, :disputed, :withdrawn]
+    replies = simulate(only: [], () => tasks.map(sent, status => job.decide(breakdown, status)))
+
+    history = admin().get("{breakdown}/decisions")
+    saved = List.filled_by(history.int_at("items.size"), at => history.text_at("items.{at}.status"))
+    expect [
+      "accepted disputed",
+      "accepted disputed withdrawn",
+      "disputed accepted",
+      "disputed withdrawn",
+    ].has(saved.join(" "))
+    expect saved.last() == admin().get(breakdown).text_at("status")
+    for at, status in sent {
+      expect replies[at].status() == if saved.has(status.name) { 200 } else { 409 }
+    }
+  })
+}

@@ -52,8 +52,12 @@ def add_person(contract, post):
 
 
 def fill_until_refused(path, room, body_for):
-    for n in range(room):
+    """Four callers race for the last place. They send the same row, so it doesn't matter who wins."""
+    for n in range(room - 1):
         ok("POST", path, body_for(n))
+    with ThreadPoolExecutor(4) as pool:
+        statuses = Counter(pool.map(lambda _: call("POST", path, body_for(room - 1))[0], range(4)))
+    assert statuses == {201: 1, 409: 3}, statuses
     assert call("POST", path, body_for(room))[0] == 409
 
 
