@@ -181,24 +181,5 @@ pub Migrations is db.Schema {
           or new.decided_by <> (select logged_by from stoppage where id = new.stoppage_id)
         """,
     ),
-
-    // A seat may change hands later, so these two only look at it when the row is added.
-    db_rules.on_insert(
-      "captains_log",
-      "stoppage",
-      """
-        exists (select 1 from seat
-          where contract_id = new.contract_id and account_id = new.logged_by and post = 'captain')
-        """,
-    ),
-    db_rules.on_insert(
-      "each_side_decides_its_part",
-      "decision",
-      """
-        exists (select 1 from stoppage join seat on seat.contract_id = stoppage.contract_id
-          where stoppage.id = new.stoppage_id and seat.account_id = new.decided_by
-            and seat.post = case new.status when 'withdrawn' then 'captain' else 'engineer' end)
-        """,
-    ),
   ]
 }

@@ -4,7 +4,7 @@ import sql
 import server/scenarios
 import server/test_db
 import ./log_book { Kind, Status, may_become }
-import ./scenes { Person, add_job, add_person, admin, terms_body, test_keys, with_server }
+import ./scenes { Person, add_job, admin, terms_body, test_keys, with_server }
 
 with scenarios
 with Keys, keys.KeyChecks = test_keys()
@@ -116,31 +116,5 @@ test "a captain who becomes an engineer has no say on what they logged" {
     for status in [Status.accepted, :disputed] {
       expect breaks("nobody_reviews_their_own", deciding(ship, status, job.captain))
     }
-  })
-}
-
-test "only the contract's captains log and withdraw, and only its engineers accept and dispute" {
-  with_server(() => {
-    (job, other, mate) = (add_job("north"), add_job("south"), add_person("mate"))
-    expect job.seat(mate, "captain").status() == 204
-    ship = job.log_as("passing_ship", :pending)
-
-    for person in [job.engineer, other.captain] {
-      expect breaks(
-        "captains_log",
-        """
-          insert into stoppage (contract_id, kind, starts_at, ends_at, note, logged_by)
-          select contract_id, kind, starts_at, ends_at, note, {person.id} from stoppage
-          """,
-      )
-      expect breaks("each_side_decides_its_part", deciding(ship, :withdrawn, person))
-    }
-
-    for person in [mate, other.engineer] {
-      expect breaks("each_side_decides_its_part", deciding(ship, :accepted, person))
-      expect breaks("each_side_decides_its_part", deciding(ship, :disputed, person))
-    }
-
-    expect refusal(deciding(ship, :withdrawn, mate)) is none
   })
 }

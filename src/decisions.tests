@@ -2,7 +2,7 @@ import keys
 import tasks
 import server/scenarios
 import ./log_book { Kind }
-import ./scenes { Job, add_job, admin, test_keys, with_server }
+import ./scenes { Job, add_job, add_person, admin, test_keys, with_server }
 
 with scenarios
 with Keys, keys.KeyChecks = test_keys()
@@ -83,6 +83,18 @@ test "nobody decides for the other side, or on a stoppage that they logged" {
     expect job.accept(ship).status() == 200 and promoted.dispute(ship).status() == 403
     expect job.dispute(ship).status() == 200 and promoted.accept(ship).status() == 403
     expect admin().get("{ship}/decisions").int_at("items.size") == 2
+  })
+}
+
+// The captain who logged it is refused twice over, so only another shows that the post is checked.
+test "a captain may withdraw another's stoppage, but not accept or dispute it" {
+  with_server(() => {
+    (job, mate) = (add_job(), add_person("mate"))
+    expect job.seat(mate, "captain").status() == 204
+    ship = job.log_as("passing_ship", :pending)
+    as_mate = Job { ..job, captain: mate, engineer: mate }
+    expect as_mate.accept(ship).status() == 403 and as_mate.dispute(ship).status() == 403
+    expect as_mate.withdraw(ship).status() == 200
   })
 }
 

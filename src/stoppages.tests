@@ -45,6 +45,9 @@ test "a stoppage is whole minutes, in the past, from the port's first midnight o
       (stoppage_body("lunch", "01-10T08:00", "01-10T09:00"), 400),
       (ship().replace("08:00:00Z", "08:00:30Z"), 400),
       (ship().replace("08:00:00Z", "08:00:00.000000001Z"), 400),
+      (ship().replace("09:00:00Z", "23:59:60Z"), 400),
+      (ship().replace("2027-01-10T08", "0000-01-01T00"), 400),
+      (ship().replace("2027-01-10T09", "9999-12-31T23"), 400),
     ] {
       expect job.captain.client.post("{job.path}/stoppages", body).status() == status
     }
