@@ -2,7 +2,7 @@
 
 ## Open questions about the spec
 
-The spec is a short brief. These are the places where it is silent and the answer moves money or time, with the choice that was made.
+The spec is a short brief. These are the places where it is silent and the answer moves money or time, or shows something to outsiders, with the choice that was made.
 
 1. **Does a breakdown that the engineer hasn't accepted stop waiting pay?** Yes. The contractor's own captain logged it, so it stops pay while it's pending or disputed, until it's withdrawn. It takes no minutes from another cause until it's accepted.
 2. **Is waiting paid in a closed season?** No, since the dredger couldn't have dug. The spec only rules out extra time. Those minutes are still assigned to a cause.
@@ -11,6 +11,7 @@ The spec is a short brief. These are the places where it is silent and the answe
 5. **May an amendment be backdated?** Yes, as far as the contract's first day, and the statement then changes for those days. No statement is ever frozen as an invoice.
 6. **Does a closed season move the deadline by itself?** No. The agreed date is taken to allow for the seasons before it, and only extra time skips them.
 7. **Can a contract have several dredgers?** No. It has one, which any number of captains share.
+8. **May an outsider learn how busy other contracts are?** Yes. Ids are numbered across the whole service, so the gaps in one contract's show how many stoppages, decisions, amendments and seasons the others have added, though not whose they are or what they say.
 
 ## Rules that must always hold
 
@@ -19,8 +20,9 @@ The spec is a short brief. These are the places where it is silent and the answe
 3. Extra time is earned, and used up, only in minutes when digging is allowed.
 4. A disputed or pending stoppage earns nothing, and is shown separately.
 5. Only a contract's captains log its stoppages, only its engineers accept or dispute them, and nobody accepts or disputes one that they logged.
-6. What was logged, decided or agreed is never rewritten.
+6. What was logged, decided or agreed is never rewritten, and a withdrawn stoppage stays withdrawn.
 7. Nobody outside a contract, apart from the service's staff, sees or changes it.
+8. Accepting all of the disputed stoppages, or all of the pending ones, gives the award that was shown as their `if_accepted`.
 
 ## Other rules
 
@@ -34,5 +36,6 @@ The spec is a short brief. These are the places where it is silent and the answe
 - Of two versions of the terms for one day, the one that was recorded last is in force. That's how a mistake in the terms is corrected.
 - A closed season doesn't repeat, so each year's is entered by its dates. One that's canceled stays listed, and counts as if it had never been entered.
 - Outside closed seasons, digging is allowed around the clock, every day.
+- An `Idempotency-Key` is remembered for a day. A repeat gets the first reply, even if the stoppage or the season has changed since, and one from someone who has lost their seat gets 409.
 - Dates are in the years 2000 to 2999. Money has two decimal places, and an hourly rate is at most 100,000,000.
 - A contract holds up to 50,000 stoppages, 200 versions of its terms and 1,000 closed seasons, counting those that were withdrawn or canceled. One more gets 409. A note or a reason has up to 2,000 characters.

@@ -85,19 +85,42 @@ A write that's sent again with the same `Idempotency-Key` header isn't done twic
 - The terms give the port's and the weather's minutes an hourly rate, and say whether they earn extra time. A minute earns no pay while the vessel is broken down, whoever it goes to, and earns nothing in a closed season.
 - `lines` shows each run of minutes with its `cause`, the other causes that it `overlaps`, its terms, and what it earned. `award` adds them up, and rounds pay once, with half a cent going up.
 - The work is first due at the end of `due_on`. The `deadline` moves on from there by the extra minutes, skipping closed seasons. `completion_date` is the port's date in the last minute before it.
-- `disputed` and `pending` each list their `stoppages`, which aren't in `lines`. Their `if_accepted` is what the whole award would be if those were accepted too.
+- `disputed` and `pending` each list their `stoppages`, which aren't in `lines`. Their `if_accepted` is what the whole award would be if those were accepted too. That can be less than `award`, when their cause comes first and earns less.
 
 ## What's checked
 
-**Proved,** for any stoppages, terms and closed seasons, once they've been loaded as minutes:
+### Proved
+
+These hold for any stoppages, terms and closed seasons, whenever a statement is returned:
 
 - Every minute of an accepted stoppage is in exactly one line, and no other minute is in any. Its cause and what it earns follow the terms in force in that minute.
-- No line earns pay during a breakdown that hasn't been withdrawn, or earns anything in a closed season.
-- The award adds up the lines, and its pay is within half a cent of the exact sum.
-- The deadline leaves exactly the extra minutes of digging time, and is no later than that takes.
-- The disputed and the pending lists have exactly the stoppages with that status.
+- The terms in force are those with the latest day that has begun, and of those the last recorded, in whatever order the rows were read.
+- A minute is closed exactly when it's in a season that hasn't been canceled.
+- No line earns pay during a breakdown that hasn't been withdrawn, or earns anything in a closed season or for the contractor's own minutes.
+- The award and both `if_accepted` figures are the sum of what each minute is worth, with pay within half a cent of the exact sum. The award is also the sum of the lines.
+- Each deadline leaves exactly its extra minutes of digging time, and is no later than that takes.
+- If all the disputed stoppages are accepted and nothing else changes, the award becomes exactly their `if_accepted`. The same goes for the pending ones.
+- The disputed and the pending lists have the ids of exactly the stoppages with that status.
 - The table of allowed decisions never brings back a withdrawn stoppage, and never lets an accepted one or a pending breakdown be withdrawn.
 
-**Only tested:** which cause each kind of stoppage belongs to, loading the rows, turning the port's dates into minutes, writing the JSON, the `if_accepted` figures, who may call each route, and retries and races. The totals are also compared with a model that goes minute by minute, and a script runs a contract at every quota through the built program.
+**Where the proofs stop.** They begin at the rows that were read, with each stoppage's times already in minutes, and end at the record that's written as JSON. They take as given the minute when each of the port's days begins and ends, and which cause each kind of stoppage belongs to. They leave out `completion_date`, a line's `overlaps`, and all but the id of a listed stoppage. They don't show that a statement is always returned, and say nothing of what's saved or who may call.
 
-**Checked at run time:** the database refuses to rewrite or delete a contract, its terms, a closed season, a stoppage or a decision, and keeps each stoppage's status equal to its last decision.
+### Checked at run time
+
+The database refuses a commit, from any route or program, that would:
+
+- rewrite or delete a contract, its terms, a stoppage or a decision, or a closed season other than by canceling it
+- leave a stoppage's status different from its last decision, or bring back a withdrawn one
+- save a decision that can't follow the last one, such as withdrawing an accepted stoppage or a pending breakdown
+- have someone accept or dispute a stoppage that they logged
+- leave a contract without terms from its first day
+
+Each statement also checks that the contract has terms and that its minutes and sums are in range, and fails with 500 if not.
+
+### Only tested
+
+- **Reading the rows, the port's days, and the JSON,** with all else that the proofs leave out of a statement. Drawn contracts go in through the routes, around seven kinds of change of the clocks, and their lines, lists and awards are compared with a model that goes minute by minute. The start of a day is also tried at every change of the clocks in every zone, from 2000 to 2039.
+- **Who may call each route,** including that only captains log and withdraw, and only engineers accept and dispute. Every route is tried by outsiders, by each side and by someone who has left. Another test finds no difference in an outsider's replies when a contract's stoppages, decisions, terms and seasons differ. Ids do give away how many rows other contracts have (NOTES.md).
+- **That a valid request is accepted.** Every decision is tried on every kind and status, and generated runs of requests look for a 500.
+- **Retries and races.** A stoppage, a decision, an amendment, a closed season and a contract are each saved once when a reply is lost, and a late retry doesn't undo what came after it. Decisions race with each other and with a change of post.
+- **Quotas.** A script fills a contract to each one through the built program, with callers racing for the last places.
