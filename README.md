@@ -103,7 +103,7 @@ These hold for any stoppages, terms and closed seasons, whenever a statement is 
 - The disputed and the pending lists have the ids of exactly the stoppages with that status.
 - The table of allowed decisions never brings back a withdrawn stoppage, and never lets an accepted one or a pending breakdown be withdrawn.
 
-**Where the proofs stop.** They begin at the rows that were read, with each stoppage's times already in minutes, and end at the record that's written as JSON. They take as given the minute when each of the port's days begins and ends, and which cause each kind of stoppage belongs to. They leave out `completion_date`, a line's `overlaps`, and all but the id of a listed stoppage. They don't show that a statement is always returned, and say nothing of what's saved or who may call.
+**Where the proofs stop.** They begin at the rows that were read, with each stoppage's times already in minutes, and end at the record that's written as JSON. The few lines of `load` that hand those rows on aren't covered. The proofs take as given the minute when each of the port's days begins and ends, and which cause each kind of stoppage belongs to. They leave out `completion_date`, a line's `overlaps`, and all but the id of a listed stoppage. They don't show that a statement is always returned, and say nothing of what's saved or who may call.
 
 ### Checked at run time
 
