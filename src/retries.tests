@@ -3,8 +3,8 @@ import keys
 import tasks
 import server/scenarios { Call, Reply, TestClient }
 import ./log_book { Status }
-import ./scenes { Job, add_job, admin, amendment_body, contract_body, season_body }
-import ./scenes { terms_body, test_keys, with_server }
+import ./scenes { Job, add_job, add_person, admin, amendment_body, contract_body, season_body }
+import ./scenes { terms_body, test_keys, with_server, with_token }
 
 with scenarios
 with Keys, keys.KeyChecks = test_keys()
@@ -116,6 +116,17 @@ test "a late retry doesn't bring back a canceled season" {
     expect season(job).send().int_at("id") == id
     expect count("{job.path}/closed-seasons") == 1
     expect admin().get("{job.path}/closed-seasons").contains("canceled_at")
+  })
+}
+
+test "a late retry doesn't end the token that was handed out" {
+  with_server(() => {
+    issue = keyed(admin(), "/accounts/{add_person("ann").id}/token")
+    token = issue.send().text_at("token")
+    again = issue.send()
+    expect with_token("ann", token).get("/contracts").status() == 200
+    expect again.status() == 409 and again.text_at("code") == "already_done"
+    expect not again.contains(token)
   })
 }
 
