@@ -36,6 +36,6 @@ The spec is a short brief. These are the places where it is silent and the answe
 - Of two versions of the terms for one day, the one that was recorded last is in force. That's how a mistake in the terms is corrected.
 - A closed season doesn't repeat, so each year's is entered by its dates. One that's canceled stays listed, and counts as if it had never been entered.
 - Outside closed seasons, digging is allowed around the clock, every day.
-- An `Idempotency-Key` is remembered for a day. A repeat gets the first reply, even if the stoppage or the season has changed since, and one from someone who has lost their seat gets 409.
+- An `Idempotency-Key` is remembered for a day. A repeat gets the first reply, even if the stoppage or the season has changed since. A repeat gets 409 if it asks for a token, or comes from someone who has lost their seat.
 - Dates are in the years 2000 to 2999. Money has two decimal places, and an hourly rate is at most 100,000,000.
 - A contract holds up to 50,000 stoppages, 200 versions of its terms and 1,000 closed seasons, counting those that were withdrawn or canceled. One more gets 409. A note or a reason has up to 2,000 characters.

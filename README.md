@@ -77,7 +77,7 @@ Send `Authorization: Bearer TOKEN`. `ADMIN_TOKEN` signs in as staff. Below, `…
 | `GET /contracts`, `…/seats`, `…/stoppages`, `…/stoppages/:id/decisions` | | Paged: pass a reply's `next` as `?after=`. Stoppages also take `?status=` |
 | `GET /healthz` | anyone | |
 
-A write that's sent again with the same `Idempotency-Key` header isn't done twice.
+A write that's sent again with the same `Idempotency-Key` header isn't done twice. A token is only shown once, so a repeat of that request gets 409. If the reply was lost, ask again under a new key.
 
 ## The statement
 
@@ -122,5 +122,5 @@ Each statement also checks that the contract has terms and that its minutes and 
 - **Reading the rows, the port's days, and the JSON,** with all else that the proofs leave out of a statement. Drawn contracts go in through the routes, around seven kinds of change of the clocks, and their lines, lists and awards are compared with a model that goes minute by minute. The start of a day is also tried at every change of the clocks in every zone, from 2000 to 2039.
 - **Who may call each route,** including that only captains log and withdraw, and only engineers accept and dispute. Every route is tried by outsiders, by each side and by someone who has left. Another test finds no difference in an outsider's replies when a contract's stoppages, decisions, terms and seasons differ. Ids do give away how many rows other contracts have (NOTES.md).
 - **That a valid request is accepted.** Every decision is tried on every kind and status, and generated runs of requests look for a 500.
-- **Retries and races.** A stoppage, a decision, an amendment, a closed season and a contract are each saved once when a reply is lost, and a late retry doesn't undo what came after it. Decisions race with each other and with a change of post.
+- **Retries and races.** Every route that writes is sent twice under one key. A stoppage, a decision, an amendment, a closed season and a contract are each saved once when a reply is lost, and a late retry doesn't undo what came after it. Decisions race with each other and with a change of post.
 - **Quotas.** A script fills a contract to each one through the built program, with callers racing for the last places.
