@@ -1,6 +1,8 @@
 import keys
 import server/scenarios { Reply }
-import ./scenes { Job, add_job, admin, terms_body, test_keys, with_server }
+import ./scenes {
+  Job, add_job, add_job_from, admin, contract_body, terms_body, test_keys, with_server,
+}
 
 with scenarios
 with Keys, keys.KeyChecks = test_keys()
@@ -170,5 +172,21 @@ test "one contract's stoppages, terms and seasons don't reach another's statemen
     _ = south.close("2027-01-01", "2027-12-31")
     expect statement_of(north).body == before
     expect south.captain.client.get("{north.path}/statement").status() == 404
+  })
+}
+
+// At 00:01 on 2010-11-07, Newfoundland's clocks went back to 23:01 on the day before.
+test "extra time never moves the completion date back, or into a closed season" {
+  with_server(() => {
+    body = contract_body(time_zone: "America/St_Johns")
+    job = add_job_from(body.replace("2027-01-01", "2010-01-01").replace("2027-03-31", "2010-10-31"))
+    _ = job.close("2010-11-01", "2010-11-06")
+    log_accepted(job, "rough_water", "01-10T08:00", "01-10T08:01")
+    expect statement_of(job).text_at("award.completion_date") == "2010-11-07"
+
+    log_accepted(job, "rough_water", "01-10T08:01", "01-10T08:30")
+    shown = statement_of(job)
+    expect shown.text_at("award.deadline") == "2010-11-07T03:00:00Z"
+    expect shown.text_at("award.completion_date") == "2010-11-07"
   })
 }
