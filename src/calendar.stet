@@ -43,4 +43,11 @@ pub fn Calendar.span_of(self, first_day: Day, last_day: Day) -> Span? {
   if from < to { Span { from, to } } else { none }
 }
 
-pub fn Calendar.date_of(self, minute: Int) -> Date { @zone.to_local(instant(minute).moment()).date }
+pub fn Calendar.date_of(self, minute: Int) -> Date {
+  // It's the last day to have begun, so a later minute never has an earlier date.
+  claim every day: Day {
+    (day <= result) == (@start_of(day) <= instant(minute).moment())
+  }
+
+  @zone.to_local(instant(minute).moment()).date
+}

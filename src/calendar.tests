@@ -14,6 +14,10 @@ test "the first and the last days fit, at either end of the world" {
   expect minutes_in(each("Etc/GMT-14", "Etc/GMT+12"), each("2000-01-01", "2999-12-31")) == 24 * 60
 }
 
+fn Calendar.on_the_clock(self, minute: Int) -> Date {
+  @zone.to_local(instant(minute).moment()).date
+}
+
 test "in every zone, the days around each change of the clocks begin when the port's date does" {
   set_time_limit(120s)
   for name in tzdata.names() {
@@ -26,9 +30,16 @@ test "in every zone, the days around each change of the clocks begin when the po
         date = changed_on.plus_days(days) else panic("that's a date")
         first = local.first_minute(date)
         expect instant(first).moment() == local.start_of(date)
+        expect local.on_the_clock(first - 1) < date <= local.on_the_clock(first)
         expect local.date_of(first - 1) < date <= local.date_of(first)
         expect local.date_of(local.minute_after(date) - 1) <= date
         expect local.date_of(local.minute_after(date)) > date
+      }
+
+      // Whichever way the clocks move, the minutes on both sides are inside the days that they get.
+      for minute in minute_at(change) - 1..=minute_at(change) {
+        date = local.date_of(minute)
+        expect local.first_minute(date) <= minute < local.minute_after(date)
       }
 
       after = change

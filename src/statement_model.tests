@@ -21,6 +21,7 @@ table Change       | zone: Str             | at: Str                | before: In
   skips_midnight   | "America/Santiago"    | "2024-09-08T04:00:00Z" | -240        | -180
   delays_midnight  | "America/Santiago"    | "2024-04-07T03:00:00Z" | -180        | -240
   repeats_midnight | "America/Havana"      | "2024-11-03T05:00:00Z" | -240        | -300
+  repeats_a_date   | "America/St_Johns"    | "2010-11-07T02:31:00Z" | -150        | -210
   half_hour        | "Australia/Lord_Howe" | "2024-10-05T15:30:00Z" | 630         | 660
   skips_a_day      | "Pacific/Apia"        | "2011-12-30T10:00:00Z" | -600        | 840
 }
@@ -31,7 +32,10 @@ fn utc(minute: Int) -> Timestamp { Timestamp.of(Moment.from_seconds(minute * 60)
 fn date(day: Int) -> Date { Date.from_day_number(day) }
 
 fn Case.day_of(self, minute: Int) -> Int {
-  (minute + if minute < @changes_at { @change.before } else { @change.after }) / 1440
+  if minute < @changes_at { return (minute + @change.before) / 1440 }
+
+  // A day that has begun goes on, even if the clocks go back to the one before.
+  max((minute + @change.after) / 1440, (@changes_at - 1 + @change.before) / 1440)
 }
 
 // ## A drawn contract
