@@ -84,7 +84,7 @@ A write that's sent again with the same `Idempotency-Key` header isn't done twic
 - A breakdown is the contractor's, a passing ship is the port's, and rough water is the weather's. Where accepted stoppages overlap, the minute goes to the cause that's first in the `precedence` of the terms then in force.
 - The terms give the port's and the weather's minutes an hourly rate, and say whether they earn extra time. A minute earns no pay while the vessel is broken down, whoever it goes to, and earns nothing in a closed season.
 - `lines` shows each run of minutes with its `cause`, the other causes that it `overlaps`, its terms, and what it earned. `award` adds them up, and rounds pay once, with half a cent going up.
-- The work is first due at the end of `due_on`. The `deadline` moves on from there by the extra minutes, skipping closed seasons. `completion_date` is the port's date in the last minute before it.
+- The work is first due at the end of `due_on`. The `deadline` moves on from there by the extra minutes, skipping closed seasons. `completion_date` is the port's day that has the last minute before it.
 - `disputed` and `pending` each list their `stoppages`, which aren't in `lines`. Their `if_accepted` is what the whole award would be if those were accepted too. That can be less than `award`, when their cause comes first and earns less.
 
 ## What's checked
@@ -119,7 +119,7 @@ Each statement also checks that the contract has terms and that its minutes and 
 
 ### Only tested
 
-- **Reading the rows, the port's days, and the JSON,** with all else that the proofs leave out of a statement. Drawn contracts go in through the routes, around seven kinds of change of the clocks, and their lines, lists and awards are compared with a model that goes minute by minute. The start of a day is also tried at every change of the clocks in every zone, from 2000 to 2039.
+- **Reading the rows, the port's days, and the JSON,** with all else that the proofs leave out of a statement. Drawn contracts go in through the routes, around eight kinds of change of the clocks, and their lines, lists and awards are compared with a model that goes minute by minute. The start of a day is also tried at every change of the clocks in every zone, from 2000 to 2039.
 - **Who may call each route,** including that only captains log and withdraw, and only engineers accept and dispute. Every route is tried by outsiders, by each side and by someone who has left. Another test finds no difference in an outsider's replies when a contract's stoppages, decisions, terms and seasons differ. Ids do give away how many rows other contracts have (NOTES.md).
 - **That a valid request is accepted.** Every decision is tried on every kind and status, and generated runs of requests look for a 500.
 - **Retries and races.** Every route that writes is sent twice under one key. A stoppage, a decision, an amendment, a closed season and a contract are each saved once when a reply is lost, and a late retry doesn't undo what came after it. Decisions race with each other and with a change of post.

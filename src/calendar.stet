@@ -32,8 +32,10 @@ pub fn instant(minute: Int) -> Timestamp { Timestamp.of(Moment.from_seconds(minu
 pub fn Calendar.first_minute(self, day: Day) -> Minute { minute_at(@start_of(day)) }
 
 // The first minute after the day, which isn't always 24 hours after its first.
-pub fn Calendar.minute_after(self, day: Day) -> Minute {
-  minute_at(@start_of(day.plus_days(1) else panic("a Day is long before the last Date")))
+pub fn Calendar.minute_after(self, day: Day) -> Minute { minute_at(@start_of(day_after(day))) }
+
+fn day_after(day: Date) -> Date {
+  day.plus_days(1) else panic("days and deadlines are long before the last Date")
 }
 
 // Both days are included. It's none if the port's clocks skipped them, as Samoa's did a day in
@@ -49,5 +51,10 @@ pub fn Calendar.date_of(self, minute: Int) -> Date {
     (day <= result) == (@start_of(day) <= instant(minute).moment())
   }
 
-  @zone.to_local(instant(minute).moment()).date
+  at = instant(minute).moment()
+  var date = @zone.to_local(at).date
+
+  // The clocks may have gone back across midnight, as Newfoundland's did until 2010.
+  while @start_of(day_after(date)) <= at { date = day_after(date) }
+  date
 }

@@ -86,7 +86,7 @@ fn Statement.of(contract: Contract, record: Record) -> Statement {
   }
 }
 
-// `completion_date` is the port's date in the last minute before `deadline`.
+// `completion_date` is the port's day that has the last minute before `deadline`.
 data AwardView {
   stopped_minutes: StoppedMinutes,
   waiting_pay: Money,
