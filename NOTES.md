@@ -4,14 +4,18 @@
 
 The spec is a short brief. These are the places where it is silent and the answer moves money or time, or shows something to outsiders, with the choice that was made.
 
-1. **Does a breakdown that the engineer hasn't accepted stop waiting pay?** Yes. The contractor's own captain logged it, so it stops pay while it's pending or disputed, until it's withdrawn. It takes no minutes from another cause until it's accepted.
+1. **Does a breakdown that the engineer hasn't accepted stop waiting pay?** Yes. The contractor's own captain logged it, so it stops pay while it's pending or disputed, until it's withdrawn. It takes no minutes from another cause until it's accepted, so until then those minutes can still earn extra time.
 2. **Is waiting paid in a closed season?** No, since the dredger couldn't have dug. The spec only rules out extra time. Those minutes are still assigned to a cause.
 3. **Is it waiting pay *or* extra time, or can it be both?** The terms say, for the port and for the weather: either, both or neither. The contractor's own minutes earn nothing.
-4. **Does a stoppage after the deadline earn extra time?** Yes. Its minutes are added to the deadline like any others.
+4. **Does a stoppage after the deadline earn extra time?** Yes. Its minutes are added to the deadline like any others, and it earns waiting pay too, however late the contractor is.
 5. **May an amendment be backdated?** Yes, as far as the contract's first day, and the statement then changes for those days. No statement is ever frozen as an invoice.
-6. **Does a closed season move the deadline by itself?** No. The agreed date is taken to allow for the seasons before it, and only extra time skips them.
+6. **Does a closed season move the deadline by itself?** No. The agreed date is taken to allow for the seasons before it, and only extra time skips them. So if a season that's entered later covers the agreed date, the work is still due then, but one extra minute moves it past the whole season.
 7. **Can a contract have several dredgers?** No. It has one, which any number of captains share.
 8. **May an outsider learn how busy other contracts are?** Yes. Ids are numbered across the whole service, so the gaps in one contract's show how many stoppages, decisions, amendments and seasons the others have added, though not whose they are or what they say.
+9. **May a captain withdraw a breakdown that was disputed for being too short?** Yes, whatever the reason was, and its minutes are then paid. An engineer can't log a breakdown or bring one back, so rule 2 only reaches those that a captain logs and leaves. The alternative is to let engineers log breakdowns, or to need their consent to withdraw one.
+10. **Are staff trusted completely?** Yes. They can issue anyone's token, and so log and accept a stoppage in other people's names. Terms and seasons don't say who entered them. The alternative is for people to hold credentials that staff never see.
+11. **How does someone on the staff lose access?** Only by having their token replaced. Any other token that they issued still works, and no route lists the accounts. That includes one for account 1, the admin's, which outlasts a change of `ADMIN_TOKEN`. The alternative is to record who issued each token, and let staff list and close accounts.
+12. **Should a withdrawn stoppage free its place?** No. So a captain's faulty client can use up a contract's 50,000 for good, and then not even a breakdown can be logged. Decisions have no limit at all. The alternative is to count only what stands, and limit each caller's rate.
 
 ## Rules that must always hold
 

@@ -98,12 +98,18 @@ These hold for any stoppages, terms and closed seasons, whenever a statement is 
 - A minute is closed exactly when it's in a season that hasn't been canceled.
 - No line earns pay during a breakdown that hasn't been withdrawn, or earns anything in a closed season or for the contractor's own minutes.
 - The award and both `if_accepted` figures are the sum of what each minute is worth, with pay within half a cent of the exact sum. The award is also the sum of the lines.
-- Each deadline leaves exactly its extra minutes of digging time, and is no later than that takes.
+- Each deadline leaves exactly its extra minutes of digging time, and is no later than that takes. With no extra minutes it stays at the end of `due_on`, even in a closed season.
 - If all the disputed stoppages are accepted and nothing else changes, the award becomes exactly their `if_accepted`. The same goes for the pending ones.
 - The disputed and the pending lists have the ids of exactly the stoppages with that status.
-- The table of allowed decisions never brings back a withdrawn stoppage, and never lets an accepted one or a pending breakdown be withdrawn.
+- The table of allowed decisions never brings back a withdrawn stoppage. An accepted one or a pending breakdown has to be disputed before it can be withdrawn.
 
-**Where the proofs stop.** They begin at the rows that were read, with each stoppage's times already in minutes, and end at the record that's written as JSON. The few lines of `load` that hand those rows on aren't covered. The proofs take as given the minute when each of the port's days begins and ends, and which cause each kind of stoppage belongs to. They leave out `completion_date`, a line's `overlaps`, and all but the id of a listed stoppage. They don't show that a statement is always returned, and say nothing of what's saved or who may call.
+**Where the proofs stop.** They don't cover:
+
+- reading the rows, turning a stoppage's times into minutes, handing those on to the proved code, or writing the JSON
+- when each of the port's days begins and ends, or which cause each kind of stoppage belongs to
+- which minute `completion_date` is taken from, though a minute's date is proved to be the last day that has begun
+- a line's `overlaps`, or anything about a listed stoppage but its id
+- whether a statement is always returned, what's saved, or who may call
 
 ### Checked at run time
 
@@ -114,6 +120,8 @@ The database refuses a commit, from any route or program, that would:
 - save a decision that can't follow the last one, such as withdrawing an accepted stoppage or a pending breakdown
 - have someone accept or dispute a stoppage that they logged
 - leave a contract without terms from its first day
+
+These rules trust the ids. SQL that's written by hand can still renumber a pending stoppage or a season that it cancels, or add a decision ahead of earlier ones. No route does.
 
 Each statement also checks that the contract has terms and that its minutes and sums are in range, and fails with 500 if not.
 
