@@ -72,12 +72,21 @@ Send `Authorization: Bearer TOKEN`. `ADMIN_TOKEN` signs in as staff. Below, `…
 | `POST …/stoppages` | captain | A `kind` of `breakdown`, `passing_ship` or `rough_water`, `starts_at`, `ends_at`, and an optional `note` |
 | `POST …/stoppages/:id/accept` | engineer | None |
 | `POST …/stoppages/:id/dispute` | engineer | `reason` |
-| `POST …/stoppages/:id/withdraw` | captain | None |
+| `POST …/stoppages/:id/withdraw` | engineer for a breakdown, and otherwise captain | None |
 | `GET …`, `…/terms`, `…/closed-seasons`, `…/stoppages/:id`, `…/statement` | | |
 | `GET /contracts`, `…/seats`, `…/stoppages`, `…/stoppages/:id/decisions` | | Paged: pass a reply's `next` as `?after=`. Stoppages also take `?status=` |
 | `GET /healthz` | anyone | |
 
 A write that's sent again with the same `Idempotency-Key` header isn't done twice. A token is only shown once, so a repeat of that request gets 409. If the reply was lost, ask again under a new key.
+
+## Correcting a breakdown
+
+A breakdown stops waiting pay from when it's logged, and a captain can't take it back. If one is wrong:
+
+1. The captain logs the right one.
+2. The engineer disputes the wrong one, and then withdraws it. Until then, both stop pay.
+
+The withdrawal is final, and is listed among the stoppage's decisions under the engineer's account. Nobody withdraws a breakdown that they logged, so if its captain has since become an engineer, another engineer has to.
 
 ## The statement
 
@@ -128,7 +137,8 @@ Each statement also checks that the contract has terms and that its minutes and 
 ### Only tested
 
 - **Reading the rows, the port's days, and the JSON,** with all else that the proofs leave out of a statement. Drawn contracts go in through the routes, around eight kinds of change of the clocks, and their lines, lists and awards are compared with a model that goes minute by minute. The start of a day is also tried at every change of the clocks in every zone, from 2000 to 2039.
-- **Who may call each route,** including that only captains log and withdraw, and only engineers accept and dispute. Every route is tried by outsiders, by each side and by someone who has left. Another test finds no difference in an outsider's replies when a contract's stoppages, decisions, terms and seasons differ. Ids do give away how many rows other contracts have (NOTES.md).
+- **Who may call each route,** including that only captains log, and only engineers accept, dispute and withdraw a breakdown. Every route is tried by outsiders, by each side and by someone who has left. Another test finds no difference in an outsider's replies when a contract's stoppages, decisions, terms and seasons differ. Ids do give away how many rows other contracts have (NOTES.md).
+- **That captains can't get a logged breakdown paid.** They send every route that writes, in drawn orders, and the pay is checked. Everyone who mustn't withdraw a stoppage tries to, for every kind and status.
 - **That a valid request is accepted.** Every decision is tried on every kind and status, and generated runs of requests look for a 500.
 - **Retries and races.** Every route that writes is sent twice under one key. A stoppage, a decision, an amendment, a closed season and a contract are each saved once when a reply is lost, and a late retry doesn't undo what came after it. Decisions race with each other and with a change of post.
 - **Quotas.** A script fills a contract to each one through the built program, with callers racing for the last places.

@@ -11,6 +11,7 @@ import server/http { MaybeStaff, SignedIn, Staff }
 import server/row_ids { Id }
 import server/tables
 import server/verbs
+import ./log_book { Kind }
 
 // ## Callers
 
@@ -109,6 +110,36 @@ pub Engineer is verbs.Caller<Text> {
   }
 }
 
+// Withdrawing a breakdown can only cost the port, so that's the port's decision.
+table may_withdraw(post: Post, kind: Kind, is_their_own: Bool) -> Bool {
+  :engineer | :breakdown                    | false => true
+  :captain  | :passing_ship or :rough_water | _     => true
+  _         | _                             | _     => false
+}
+
+data AtStoppage { contract: Int, id: Int }
+data Logged is Row { id: Int, kind: Kind, logged_by: Int }
+
+// Someone whose job it is to withdraw the stoppage in the path, whatever its status.
+pub check Withdrawer { pub readonly reader: Reader, pub readonly stoppage: Int }
+
+pub Withdrawer is verbs.Caller<Text> {
+  checks = ["on the contract", "may withdraw the stoppage"]
+  fn admit(take by: MaybeStaff<Text>, given: AtStoppage, edit tx: Tx) -> Withdrawer {
+    reader = admit_reader(edit tx, by, given.contract)
+    post = reader.post else fail error.forbidden("only a captain or an engineer may do that")
+    logged = error.found(tx.find<Logged>(stoppages(reader), given.id))
+    if not may_withdraw(post, logged.kind, logged.logged_by == reader.account) {
+      fail error.forbidden(match logged.kind {
+        :breakdown => "only an engineer who didn't log it may withdraw a breakdown"
+        else => "only a captain may do that"
+      })
+    }
+
+    Withdrawer { reader, stoppage: logged.id }
+  }
+}
+
 // ## Tables
 
 pub type Accounts {}
@@ -186,8 +217,8 @@ pub fn stoppages_to_log(captain: Captain) -> sql.Writable<Stoppages, sql.Everyon
   Stoppages.rows().restrict_to("contract_id = {captain.reader.contract}")
 }
 
-pub fn stoppages_to_withdraw(captain: Captain) -> sql.Writable<Stoppages, sql.Everyone> {
-  Stoppages.rows().where("contract_id = {captain.reader.contract}")
+pub fn stoppage_to_withdraw(by: Withdrawer) -> sql.Writable<Stoppages, sql.Everyone> {
+  Stoppages.rows().where("contract_id = {by.reader.contract} and id = {by.stoppage}")
 }
 
 // An engineer who used to be a captain gets 403 for the stoppages that they logged then.

@@ -26,6 +26,8 @@ fn set_up_contract(name: Str) -> Customer {
   _ = job.dispute(job.log("rough_water", "01-11T08:00", "01-11T09:00", name), name)
   _ = job.withdraw(job.log("rough_water", "01-12T08:00", "01-12T09:00", name))
   _ = job.log("passing_ship", "01-13T08:00", "01-13T09:00", name)
+  _ = job.dispute(job.log("breakdown", "01-14T08:00", "01-14T09:00", name), name)
+  job.take_to("breakdown", job.log("breakdown", "01-15T08:00", "01-15T09:00", name), :withdrawn)
 
   (captain, engineer) = (job.captain.client, job.engineer.client)
   Customer {
@@ -44,6 +46,8 @@ fn set_up_contract(name: Str) -> Customer {
       ([engineer, captain], "select * from terms"),
       ([engineer, captain], "select * from closed_season"),
       ([captain], "select * from decision where status <> 'withdrawn'"),
+      ([captain], "select id from stoppage where kind = 'breakdown' and status = 'withdrawn'"),
+      ([engineer], "select id from stoppage where kind <> 'breakdown' and status = 'withdrawn'"),
       ([engineer], "select id from stoppage"),
     ],
     leavers: [(spare.client, admin().new_request("DELETE", "{job.path}/seats/{spare.id}", ""))],

@@ -3,11 +3,15 @@ import keys
 import random
 import sim
 import server/scenarios
-import ./scenes { add_job, add_person, admin, amendment_body, contract_body, season_body }
+import ./scenes { Job, add_job, add_person, admin, amendment_body, contract_body, season_body }
 import ./scenes { stoppage_body, terms_body, test_keys, with_server }
 
 with scenarios
 with Keys, keys.KeyChecks = test_keys()
+
+fn pay_of(job: Job) -> Text {
+  admin().get("{job.path}/statement").json_at("award.waiting_pay")
+}
 
 // Returns the body that would serve a captain best, if the route let them in.
 fn body_for(pattern: Str) -> Text {
@@ -56,8 +60,56 @@ test "nothing that captains send makes a logged breakdown earn pay" (seed: sim.S
         expect captain.client.call(method, path, body_for(pattern)).status() < 500
       }
 
-      pay = admin().get("{job.path}/statement").json_at("award.waiting_pay")
-      expect pay == "{(8 - broken_hours.size) * 1200}.00"
+      expect pay_of(job) == "{(8 - broken_hours.size) * 1200}.00"
     }
+  })
+}
+
+test "a wrong breakdown is corrected by logging the right one, and the engineer withdraws it" {
+  with_server(() => {
+    (job, other) = (add_job("north"), add_job("south"))
+    (ann, bo) = (job.captain, job.engineer)
+    expect job.accept(job.log("passing_ship", "01-10T08:00", "01-10T12:00")).status() == 200
+    wrong = job.log("breakdown", "01-10T09:00", "01-10T11:00")
+    expect ann.withdraw(wrong).status() == 403 and bo.withdraw(wrong).status() == 409
+    expect pay_of(job) == "2400.00"
+
+    expect job.dispute(wrong).status() == 200
+    expect ann.withdraw(wrong).status() == 403
+    expect admin().post("{wrong}/withdraw", "").status() == 403
+    expect other.engineer.withdraw(wrong).status() == 404
+    expect admin().get(wrong).text_at("status") == "disputed"
+    expect admin().get("{wrong}/decisions").int_at("items.size") == 1
+    expect pay_of(job) == "2400.00"
+
+    right = job.log("breakdown", "01-10T09:30", "01-10T11:30")
+    expect job.accept(right).status() == 200 and pay_of(job) == "1800.00"
+    expect bo.withdraw(wrong).status() == 200
+    history = ann.client.get("{wrong}/decisions")
+    expect history.int_at("items.size") == 2 and history.text_at("items.1.status") == "withdrawn"
+    expect history.int_at("items.1.decided_by") == bo.id
+
+    shown = ann.client.get("{job.path}/statement")
+    expect shown.json_at("award.stopped_minutes")
+      == `{"port":120,"contractor":120,"weather":0,"total":240}`
+    expect pay_of(job) == "2400.00" and shown.int_at("award.extra_minutes") == 120
+    expect bo.withdraw(wrong).status() == 409 and job.accept(wrong).status() == 409
+    expect bo.withdraw(right).status() == 409
+  })
+}
+
+test "an engineer can't withdraw rough water, or a breakdown that they logged as a captain" {
+  with_server(() => {
+    job = add_job()
+    (ann, bo) = (job.captain, job.engineer)
+    swell = job.log("rough_water", "01-10T14:00", "01-10T15:00")
+    expect bo.withdraw(swell).status() == 403
+    expect job.dispute(swell).status() == 200
+    expect bo.withdraw(swell).status() == 403 and ann.withdraw(swell).status() == 200
+
+    breakdown = job.log("breakdown", "01-10T16:00", "01-10T17:00")
+    expect job.dispute(breakdown).status() == 200
+    expect job.seat(ann, "engineer").status() == 204
+    expect ann.withdraw(breakdown).status() == 403 and bo.withdraw(breakdown).status() == 200
   })
 }

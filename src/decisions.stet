@@ -1,4 +1,5 @@
-// Engineers accept or dispute stoppages, and captains withdraw them. Each decision is kept.
+// Engineers accept or dispute stoppages, and withdraw breakdowns. Captains withdraw the other
+// kinds. Each decision is kept.
 import error
 import json { Json }
 import sql { Row }
@@ -6,7 +7,7 @@ import server/db { Page, Tx }
 import server/http
 import server/owned
 import server/verbs { Verbs }
-import ./access { Captain, Engineer, Reader, Stoppages }
+import ./access { Engineer, Reader, Stoppages, Withdrawer }
 import ./log_book { Status, may_become }
 import ./stoppages { Stoppage }
 
@@ -29,8 +30,8 @@ fn dispute(engineer: Engineer, edit tx: Tx, id: Int, objection: Objection) -> St
   decide(edit tx, engineer.reader, rows, id, :disputed, objection.reason)
 }
 
-fn withdraw(captain: Captain, edit tx: Tx, id: Int) -> Stoppage {
-  decide(edit tx, captain.reader, access.stoppages_to_withdraw(captain), id, :withdrawn)
+fn withdraw(by: Withdrawer, edit tx: Tx) -> Stoppage {
+  decide(edit tx, by.reader, access.stoppage_to_withdraw(by), by.stoppage, :withdrawn)
 }
 
 fn decide(

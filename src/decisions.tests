@@ -25,7 +25,7 @@ test "an engineer may change their mind, and each decision is kept" {
   })
 }
 
-test "a captain withdraws a claim freely, and a breakdown only once it's disputed" {
+test "a captain withdraws a claim freely, and an engineer a breakdown once it's disputed" {
   with_server(() => {
     job = add_job()
     swell = job.log("rough_water", "01-10T08:00", "01-10T09:00")
@@ -33,9 +33,9 @@ test "a captain withdraws a claim freely, and a breakdown only once it's dispute
     expect job.accept(swell).status() == 409
 
     breakdown = job.log("breakdown", "01-10T08:00", "01-10T09:00")
-    expect job.withdraw(breakdown).status() == 409
+    expect job.engineer.withdraw(breakdown).status() == 409
     expect job.dispute(breakdown).status() == 200
-    expect job.withdraw(breakdown).status() == 200
+    expect job.engineer.withdraw(breakdown).status() == 200
   })
 }
 
@@ -52,7 +52,7 @@ test "each decision is saved or refused as NOTES.md says, for every kind and sta
           }
 
           stoppage = job.log_as(kind.name, from)
-          expect job.decide(stoppage, to).status() == if is_allowed { 200 } else { 409 }
+          expect job.decide(kind.name, stoppage, to).status() == if is_allowed { 200 } else { 409 }
           expect admin().get(stoppage).text_at("status")
             == (if is_allowed { to } else { from }).name
         }
@@ -98,6 +98,37 @@ test "a captain may withdraw another's stoppage, but not accept or dispute it" {
   })
 }
 
+test "anyone whose job it isn't is refused a withdrawal, for every kind and status" {
+  with_server(() => {
+    (job, other) = (add_job("north"), add_job("south"))
+    (mate, promoted) = (add_person("mate"), add_person("promoted"))
+    expect job.seat(mate, "captain").status() == 204
+    for kind in Kind.all {
+      for status in Status.all {
+        expect job.seat(promoted, "captain").status() == 204
+        stoppage = Job { ..job, captain: promoted }.log_as(kind.name, status)
+        before = admin().get("{stoppage}/decisions").body
+        if kind is :breakdown {
+          expect promoted.withdraw(stoppage).status() == 403
+          expect mate.withdraw(stoppage).status() == 403
+        } else {
+          expect job.engineer.withdraw(stoppage).status() == 403
+        }
+
+        expect job.seat(promoted, "engineer").status() == 204
+        expect promoted.withdraw(stoppage).status() == 403
+        expect admin().post("{stoppage}/withdraw", "").status() == 403
+        for outsider in [other.captain, other.engineer] {
+          expect outsider.withdraw(stoppage).status() == 404
+          expect outsider.withdraw(stoppage.replace(job.path, other.path)).status() == 404
+        }
+
+        expect admin().get("{stoppage}/decisions").body == before
+      }
+    }
+  })
+}
+
 test "when a stoppage is accepted and withdrawn at once, only one of those happens" {
   with_server(() => {
     job = add_job()
@@ -116,7 +147,10 @@ test "decisions that race are saved as if they'd taken turns" {
     job = add_job()
     breakdown = job.log_as("breakdown", :pending)
     sent = [Status.accepted, :disputed, :withdrawn]
-    replies = simulate(only: [], () => tasks.map(sent, status => job.decide(breakdown, status)))
+    replies = simulate(
+      only: [],
+      () => tasks.map(sent, status => job.decide("breakdown", breakdown, status)),
+    )
 
     history = admin().get("{breakdown}/decisions")
     saved = List.filled_by(history.int_at("items.size"), at => history.text_at("items.{at}.status"))

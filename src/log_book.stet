@@ -21,7 +21,7 @@ pub Status is Row
 pub data Entry { id: Int, kind: Kind, status: Status, span: Span }
 
 // An engineer may change their mind either way, as when a breakdown comes to light later. Logging a
-// breakdown stops the contractor's pay, so a captain can't take one back until it's been disputed.
+// breakdown stops the contractor's pay, so one can't be withdrawn until it's been disputed.
 pub table may_become(kind: Kind, from: Status, to: Status) -> Bool {
   _                             | :pending or :disputed | :accepted  => true
   _                             | :pending or :accepted | :disputed  => true

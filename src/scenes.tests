@@ -110,30 +110,31 @@ pub fn Job.dispute(self, stoppage: Str, reason: Str = "The gauge says otherwise.
   @engineer.client.post("{stoppage}/dispute", json.object().put("reason", reason).finish())
 }
 
-pub fn Job.withdraw(self, stoppage: Str) -> Reply {
-  @captain.client.post("{stoppage}/withdraw", "")
-}
+pub fn Person.withdraw(self, stoppage: Str) -> Reply { @client.post("{stoppage}/withdraw", "") }
+
+pub fn Job.withdraw(self, stoppage: Str) -> Reply { @captain.withdraw(stoppage) }
 
 // Sends the decision that leads to `status`, from the person whose job that is.
-pub fn Job.decide(self, stoppage: Str, status: Status) -> Reply {
+pub fn Job.decide(self, kind: Str, stoppage: Str, status: Status) -> Reply {
   match status {
     :accepted => @accept(stoppage)
     :disputed => @dispute(stoppage)
-    :withdrawn => @withdraw(stoppage)
+    :withdrawn if kind == "breakdown" => @engineer.withdraw(stoppage)
+    :withdrawn => @captain.withdraw(stoppage)
     :pending => panic("no decision leads back to pending")
   }
 }
 
 // Makes the decisions that take a pending stoppage of any kind to `status`.
-pub fn Job.take_to(self, stoppage: Str, status: Status) {
+pub fn Job.take_to(self, kind: Str, stoppage: Str, status: Status) {
   if status is :withdrawn { expect @dispute(stoppage).status() == 200 }
-  if status is not :pending { expect @decide(stoppage, status).status() == 200 }
+  if status is not :pending { expect @decide(kind, stoppage, status).status() == 200 }
 }
 
 // Returns the new stoppage's path.
 pub fn Job.log_as(self, kind: Str, status: Status) -> Text {
   stoppage = @log(kind, "01-10T08:00", "01-10T09:00")
-  @take_to(stoppage, status)
+  @take_to(kind, stoppage, status)
   stoppage
 }
 

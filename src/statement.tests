@@ -79,7 +79,7 @@ test "a breakdown stops pay from when it's logged until it's withdrawn" {
     expect statement_of(job).json_at("award.waiting_pay") == "300.00"
     expect job.dispute(breakdown).status() == 200
     expect statement_of(job).json_at("award.waiting_pay") == "300.00"
-    expect job.withdraw(breakdown).status() == 200
+    expect job.engineer.withdraw(breakdown).status() == 200
     expect statement_of(job).json_at("award.waiting_pay") == "1200.00"
   })
 }
@@ -198,7 +198,7 @@ test "a captain isn't paid for a disputed breakdown by withdrawing it" {
     breakdown = job.log("breakdown", "01-10T09:00", "01-10T11:00")
     expect job.dispute(breakdown, "It was longer.").status() == 200
 
-    withdrawal = job.captain.client.post("{breakdown}/withdraw", "")
+    withdrawal = job.captain.withdraw(breakdown)
     expect statement_of(job).json_at("award.waiting_pay") == "2400.00"
     expect withdrawal.status() == 403
   })

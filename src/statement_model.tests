@@ -135,7 +135,7 @@ fn Case.enter(self) -> Job {
     body =
       json.object().put("kind", it.kind).put("starts_at", utc(it.from)).put("ends_at", utc(it.to))
     expect job.captain.client.post("{job.path}/stoppages", body.finish()).int_at("id") == it.id
-    job.take_to("{job.path}/stoppages/{it.id}", it.status)
+    job.take_to(it.kind, "{job.path}/stoppages/{it.id}", it.status)
   }
 
   job
