@@ -12,6 +12,8 @@ It needs Postgres 14 or later to be installed.
 
 That serves http://127.0.0.1:8080 on a development database. In production, run the program by itself with `DATABASE_URL` and `ADMIN_TOKEN` set. `HOST` and `PORT` say where it listens, and `HOSTS` lists the names that it answers to.
 
+It migrates the database when it starts. After that, a build from when captains could withdraw breakdowns won't start on it, but one that's already running goes on, so stop those first.
+
 ## An example
 
 This uses curl and jq. Staff enter a contract, its closed season and its people:
@@ -127,7 +129,7 @@ The database refuses a commit, from any route or program, that would:
 - rewrite or delete a contract, its terms, a stoppage or a decision, or a closed season other than by canceling it
 - leave a stoppage's status different from its last decision, or bring back a withdrawn one
 - save a decision that can't follow the last one, such as withdrawing an accepted stoppage or a pending breakdown
-- have someone accept or dispute a stoppage that they logged
+- have someone accept or dispute a stoppage that they logged, or withdraw a breakdown that they logged
 - leave a contract without terms from its first day
 
 These rules trust the ids. SQL that's written by hand can still renumber a pending stoppage or a season that it cancels, or add a decision ahead of earlier ones. No route does.
@@ -141,4 +143,5 @@ Each statement also checks that the contract has terms and that its minutes and 
 - **That captains can't get a logged breakdown paid.** They send every route that writes, in drawn orders, and the pay is checked. Everyone who mustn't withdraw a stoppage tries to, for every kind and status.
 - **That a valid request is accepted.** Every decision is tried on every kind and status, and generated runs of requests look for a 500.
 - **Retries and races.** Every route that writes is sent twice under one key. A stoppage, a decision, an amendment, a closed season and a contract are each saved once when a reply is lost, and a late retry doesn't undo what came after it. Decisions race with each other and with a change of post.
+- **Upgrading.** The server is started on rows such as an older build wrote.
 - **Quotas.** A script fills a contract to each one through the built program, with callers racing for the last places.

@@ -181,5 +181,17 @@ pub Migrations is db.Schema {
           or new.decided_by <> (select logged_by from stoppage where id = new.stoppage_id)
         """,
     ),
+
+    // It only covers new decisions, so what captains withdrew before it stands. An older build
+    // would let them withdraw each other's breakdowns, so it mustn't start.
+    db_rules.on_insert(
+      "nobody_withdraws_their_own_breakdown",
+      "decision",
+      """
+        new.status <> 'withdrawn' or (
+          select kind <> 'breakdown' or logged_by <> new.decided_by
+          from stoppage where id = new.stoppage_id)
+        """,
+    ).block_rollback(),
   ]
 }

@@ -79,7 +79,7 @@ test "the database saves just the decisions that the table allows" {
     for kind in Kind.all {
       for from in Status.all {
         for to in [Status.accepted, :disputed, :withdrawn] {
-          by = if to is :withdrawn { job.captain } else { job.engineer }
+          by = if to is :withdrawn and kind is not :breakdown { job.captain } else { job.engineer }
           decision = deciding(job.log_as(kind.name, from), to, by)
           if may_become(kind, from, to) {
             expect refusal(decision) is none
@@ -116,5 +116,13 @@ test "a captain who becomes an engineer has no say on what they logged" {
     for status in [Status.accepted, :disputed] {
       expect breaks("nobody_reviews_their_own", deciding(ship, status, job.captain))
     }
+  })
+}
+
+test "whoever logged a breakdown can't withdraw it" {
+  with_server(() => {
+    job = add_job()
+    withdrawal = deciding(job.log_as("breakdown", :disputed), :withdrawn, job.captain)
+    expect breaks("nobody_withdraws_their_own_breakdown", withdrawal)
   })
 }
