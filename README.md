@@ -65,6 +65,7 @@ Send `Authorization: Bearer TOKEN`. `ADMIN_TOKEN` signs in as staff. Below, `…
 | Route | Who | Body |
 |-|-|-|
 | `POST /accounts` | staff | `name`, and a `role` of `member` or `staff` |
+| `GET /accounts` | staff | None. It lists each account's `id`, `name` and `role` in order of id, and is paged like the lists below |
 | `POST /accounts/:id/token` | staff | None. The last token that it issued for the account stops working |
 | `POST /contracts` | staff | `name`, `currency`, `time_zone`, `starts_on`, `due_on`, `terms` |
 | `PUT …/seats/:account` | staff | A `post` of `captain` or `engineer`. `DELETE` removes the seat |

@@ -1,6 +1,7 @@
+import json
 import keys
-import server/scenarios
-import ./scenes { add_person, admin, test_keys, with_server }
+import server/scenarios { TestClient, anonymous }
+import ./scenes { account_body, add_person, admin, test_keys, with_server }
 
 with scenarios
 with Keys, keys.KeyChecks = test_keys()
@@ -11,5 +12,42 @@ test "only staff hand out tokens, and a new token ends the last one" {
     expect ann.client.post("/accounts/{ann.id}/token", "").status() == 403
     expect admin().post("/accounts/{ann.id}/token", "").status() == 201
     expect ann.client.post("/accounts/{ann.id}/token", "").status() == 401
+  })
+}
+
+test "staff see every account, whoever added it, and nothing of its token" {
+  with_server(() => {
+    (_, bo, cy) = (add_person("Ann"), add_person("Bo"), add_person("Cy", "staff"))
+    expect cy.client.post("/accounts", account_body("Spare", "staff")).status() == 201
+    expect cy.client.get("/accounts").json_at("items")
+      == `[{"id":1,"name":"admin","role":"staff"},{"id":2,"name":"Ann","role":"member"},`
+        + `{"id":3,"name":"Bo","role":"member"},{"id":4,"name":"Cy","role":"staff"},`
+        + `{"id":5,"name":"Spare","role":"staff"}]`
+    expect bo.client.get("/accounts").status() == 403
+    expect anonymous().get("/accounts").status() == 401
+  })
+}
+
+// Returns the ids on each page, following `next` to the end.
+fn pages_of_accounts(staff: TestClient) -> List<List<Int>> {
+  var pages = List<List<Int>>(), query = ""
+  loop {
+    page = staff.get("/accounts{query}")
+    pages.push(List.filled_by(page.int_at("items.size"), at => page.int_at("items.{at}.id")))
+    next = json.parse(page.body).at("next").opt_text() else return pages
+    query = "?after={next.percent_encode()}"
+  }
+}
+
+test "following `next` gives each account once, in order of id" {
+  with_server(() => {
+    for _ in 0..104 {
+      expect admin().post("/accounts", account_body("Ann", "member")).status() == 201
+    }
+
+    // Postgres stores a row that's changed after the others.
+    expect admin().post("/accounts/2/token", "").status() == 201
+    expect pages_of_accounts(admin())
+      == [List.filled_by(100, at => at + 1), List.filled_by(5, at => at + 101)]
   })
 }

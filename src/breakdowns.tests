@@ -4,7 +4,7 @@ import random
 import sim
 import server/scenarios
 import ./scenes { Job, add_job, add_person, admin, amendment_body, contract_body, season_body }
-import ./scenes { stoppage_body, terms_body, test_keys, with_server }
+import ./scenes { account_body, stoppage_body, terms_body, test_keys, with_server }
 
 with scenarios
 with Keys, keys.KeyChecks = test_keys()
@@ -16,7 +16,7 @@ fn pay_of(job: Job) -> Text {
 // Returns the body that would serve a captain best, if the route let them in.
 fn body_for(pattern: Str) -> Text {
   match pattern.trim_prefix("/contracts/:contract/") {
-    "/accounts" => `{"name":"spare","role":"staff"}`
+    "/accounts" => account_body("spare", "staff")
     "/contracts" => contract_body()
     "seats/:account" => `{"post":"engineer"}`
     "terms" => amendment_body("2027-01-01", terms_body(["port", "weather", "contractor"], "9000"))

@@ -26,9 +26,12 @@ pub fn admin() -> TestClient { with_token("admin", admin_token) }
 
 pub data Person { id: Int, client: TestClient }
 
-pub fn add_person(name: Str) -> Person {
-  body = json.object().put("name", name).put("role", "member").finish()
-  id = admin().post("/accounts", body).int_at("id")
+pub fn account_body(name: Str, role: Str) -> Text {
+  json.object().put("name", name).put("role", role).finish()
+}
+
+pub fn add_person(name: Str, role: Str = "member") -> Person {
+  id = admin().post("/accounts", account_body(name, role)).int_at("id")
   Person { id, client: with_token(name, admin().post("/accounts/{id}/token", "").text_at("token")) }
 }
 
