@@ -1,7 +1,7 @@
 import json
 import keys
-import server/scenarios { TestClient, anonymous }
-import ./scenes { account_body, add_person, admin, test_keys, with_server }
+import server/scenarios { TestClient, anonymous, start }
+import ./scenes { account_body, add_person, admin, test_keys, with_server, with_token }
 
 with scenarios
 with Keys, keys.KeyChecks = test_keys()
@@ -49,5 +49,25 @@ test "following `next` gives each account once, in order of id" {
     expect admin().post("/accounts/2/token", "").status() == 201
     expect pages_of_accounts(admin())
       == [List.filled_by(100, at => at + 1), List.filled_by(5, at => at + 101)]
+  })
+}
+
+// Restarts the server with a new ADMIN_TOKEN, and returns a client who has it.
+fn change_admin_token() -> TestClient {
+  token = "another token for the admin"
+  Keys.put("ADMIN_TOKEN", token.bytes)
+  start([])
+  with_token("new admin", token)
+}
+
+test "staff can't take a token for account 1, to outlast a change of ADMIN_TOKEN" {
+  with_server(() => {
+    asked = add_person("Cy", "staff").client.post("/accounts/1/token", "")
+    _ = change_admin_token()
+    if asked.status() == 201 {
+      expect with_token("Cy", asked.text_at("token")).get("/contracts").status() == 401
+    }
+
+    expect asked.status() == 409
   })
 }
