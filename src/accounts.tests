@@ -1,5 +1,7 @@
 import json
 import keys
+import random
+import sim
 import server/scenarios { TestClient, anonymous, start }
 import ./scenes { account_body, add_person, admin, test_keys, with_server, with_token }
 
@@ -69,5 +71,37 @@ test "staff can't take a token for account 1, to outlast a change of ADMIN_TOKEN
     }
 
     expect asked.status() == 409
+  })
+}
+
+// Cy knows ADMIN_TOKEN. Cy adds accounts and asks for anyone's token, with any token that Cy holds.
+test "someone who is shut out has no token that works, whatever they did first" (seed: sim.Seed) {
+  var rng = random.new(u64(seed))
+  with_server(() => {
+    _ = add_person("Ann")
+    cy = add_person("Cy", "staff")
+    var held: List<TestClient> = [admin(), cy.client], last_id = cy.id
+    for _ in 0..12 {
+      client = held[rng.below(held.size)]
+      if rng.below(3) == 0 {
+        role = if rng.below(2) == 0 { "staff" } else { "member" }
+        added = client.post("/accounts", account_body("Spare", role))
+        if added.status() == 201 { last_id = added.int_at("id") }
+      } else {
+        issued = client.post("/accounts/{1 + rng.below(last_id)}/token", "")
+        expect issued.status() < 500
+        if issued.status() == 201 { held.push(with_token("Cy", issued.text_at("token"))) }
+      }
+    }
+
+    // Account 1's token is ADMIN_TOKEN, so changing that has to be enough for it.
+    owner = change_admin_token()
+    for page in pages_of_accounts(owner) {
+      for id in page.filter(id => id != 1) {
+        expect owner.post("/accounts/{id}/token", "").status() == 201
+      }
+    }
+
+    for client in held { expect client.get("/contracts").status() == 401 }
   })
 }
