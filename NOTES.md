@@ -13,7 +13,6 @@ The spec is a short brief. These are the places where it is silent and the answe
 7. **Can a contract have several dredgers?** No. It has one, which any number of captains share.
 8. **May an outsider learn how busy other contracts are?** Yes. Ids are numbered across the whole service, so the gaps in one contract's show how many stoppages, decisions, amendments and seasons the others have added, though not whose they are or what they say.
 10. **Are staff trusted completely?** Yes. They can issue anyone's token, and so log and accept a stoppage in other people's names. Terms and seasons don't say who entered them. The alternative is for people to hold credentials that staff never see.
-11. **How does someone on the staff lose access?** Only by having their token replaced. Any other token that they issued still works, and no route lists the accounts. That includes one for account 1, the admin's, which outlasts a change of `ADMIN_TOKEN`. The alternative is to record who issued each token, and let staff list and close accounts.
 12. **Should a withdrawn stoppage free its place?** No. So a captain's faulty client can use up a contract's 50,000 for good, and then not even a breakdown can be logged. Decisions have no limit at all. The alternative is to count only what stands, and limit each caller's rate.
 
 ## Rules that must always hold
@@ -27,6 +26,7 @@ The spec is a short brief. These are the places where it is silent and the answe
 7. Nobody outside a contract, apart from the service's staff, sees or changes it.
 8. Accepting all of the disputed stoppages, or all of the pending ones, gives the award that was shown as their `if_accepted`.
 9. Once a breakdown is logged, nothing that the contractor's people do by themselves makes its minutes earn waiting pay. Only an engineer of the contract withdraws one, and never one that they logged.
+10. Once `ADMIN_TOKEN` is changed, nothing but the new one signs in as account 1.
 
 ## Other rules
 
@@ -35,6 +35,7 @@ The spec is a short brief. These are the places where it is silent and the answe
 - An engineer may accept a pending or disputed stoppage, and dispute a pending or accepted one, with no time limit. Any other decision gets 409.
 - Any of a contract's captains may withdraw a passing ship or rough water that's pending or disputed. An engineer may withdraw a breakdown that's disputed. In any other status they get 409. Anyone else who can see the stoppage gets 403, whatever its status. Withdrawing is final.
 - A breakdown that a captain withdrew, back when they could, stays withdrawn.
+- Accounts are never closed. Someone loses access when their token is replaced, and any other token that they've seen works until it's replaced too. A token that was issued for account 1, back when one could be, gets 401.
 - Contracts, amendments and closed seasons are entered by staff, and not by either side. Staff can't take a seat, and a person has one post on each contract.
 - A contract's dates are in its time zone. An amendment takes effect at the start of its day, and a closed season includes its first and its last day. Times in replies are UTC.
 - A day begins the first time that the port's clocks reach it, and lasts until the next one begins. Pay and extra time count real minutes, so a day when the clocks change may have 23 or 25 hours of them.

@@ -60,13 +60,13 @@ The statement's `award` is then:
 
 ## Routes
 
-Send `Authorization: Bearer TOKEN`. `ADMIN_TOKEN` signs in as staff. Below, `…` is `/contracts/:id`. Its `GET` routes are open to staff and to anyone with a seat on that contract, and others get 404.
+Send `Authorization: Bearer TOKEN`. `ADMIN_TOKEN` signs in as account 1, which is staff, and nothing else does. Below, `…` is `/contracts/:id`. Its `GET` routes are open to staff and to anyone with a seat on that contract, and others get 404.
 
 | Route | Who | Body |
 |-|-|-|
 | `POST /accounts` | staff | `name`, and a `role` of `member` or `staff` |
 | `GET /accounts` | staff | None. It lists each account's `id`, `name` and `role` in order of id, and is paged like the lists below |
-| `POST /accounts/:id/token` | staff | None. The last token that it issued for the account stops working |
+| `POST /accounts/:id/token` | staff | None. The last token that it issued for the account stops working. For account 1 it gets 409 |
 | `POST /contracts` | staff | `name`, `currency`, `time_zone`, `starts_on`, `due_on`, `terms` |
 | `PUT …/seats/:account` | staff | A `post` of `captain` or `engineer`. `DELETE` removes the seat |
 | `POST …/terms` | staff | `effective_on`, `terms` |
@@ -90,6 +90,14 @@ A breakdown stops waiting pay from when it's logged, and a captain can't take it
 2. The engineer disputes the wrong one, and then withdraws it. Until then, both stop pay.
 
 The withdrawal is final, and is listed among the stoppage's decisions under the engineer's account. Nobody withdraws a breakdown that they logged, so if its captain has since become an engineer, another engineer has to.
+
+## Shutting someone out
+
+1. If they knew `ADMIN_TOKEN`, change it, and restart every copy of the service.
+2. List the accounts with `GET /accounts`, following `next` to the end. Look for any that they added.
+3. Replace each token that they could have seen with `POST /accounts/:id/token`, starting with their own and the other staff's. Staff can issue anyone's token, so for someone on the staff that's every account but 1. Hand the new tokens only to those who should have them.
+
+Until their last staff token is replaced, they can still add accounts and issue tokens. So afterward, list the accounts again and try each new token. If there's a new account, or a token gets 401, go back to step 2.
 
 ## The statement
 
@@ -132,6 +140,7 @@ The database refuses a commit, from any route or program, that would:
 - save a decision that can't follow the last one, such as withdrawing an accepted stoppage or a pending breakdown
 - have someone accept or dispute a stoppage that they logged, or withdraw a breakdown that they logged
 - leave a contract without terms from its first day
+- store a token for account 1
 
 These rules trust the ids. SQL that's written by hand can still renumber a pending stoppage or a season that it cancels, or add a decision ahead of earlier ones. No route does.
 
@@ -142,6 +151,7 @@ Each statement also checks that the contract has terms and that its minutes and 
 - **Reading the rows, the port's days, and the JSON,** with all else that the proofs leave out of a statement. Drawn contracts go in through the routes, around eight kinds of change of the clocks, and their lines, lists and awards are compared with a model that goes minute by minute. The start of a day is also tried at every change of the clocks in every zone, from 2000 to 2039.
 - **Who may call each route,** including that only captains log, and only engineers accept, dispute and withdraw a breakdown. Every route is tried by outsiders, by each side and by someone who has left. Another test finds no difference in an outsider's replies when a contract's stoppages, decisions, terms and seasons differ. Ids do give away how many rows other contracts have (NOTES.md).
 - **That captains can't get a logged breakdown paid.** They send every route that writes, in drawn orders, and the pay is checked. Everyone who mustn't withdraw a stoppage tries to, for every kind and status.
+- **Shutting someone out.** A member of staff adds accounts and takes tokens in drawn orders, and none of those tokens works after the three steps above.
 - **That a valid request is accepted.** Every decision is tried on every kind and status, and generated runs of requests look for a 500.
 - **Retries and races.** Every route that writes is sent twice under one key. A stoppage, a decision, an amendment, a closed season and a contract are each saved once when a reply is lost, and a late retry doesn't undo what came after it. Decisions race with each other and with a change of post.
 - **Upgrading.** The server is started on rows such as an older build wrote.

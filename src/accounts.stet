@@ -1,4 +1,5 @@
 // Staff add and list accounts, and hand out their tokens.
+import error
 import json { Json }
 import sql { Row }
 import server/auth
@@ -37,6 +38,10 @@ fn list_accounts(staff: Staff<Text>, edit tx: Tx, paging: owned.Wanted<100>) -> 
 
 // The account's last token stops working. `must_change` fails with 404 if no row matches.
 fn replace_token(staff: Staff<Text>, edit tx: Tx, id: Int) -> http.Response {
+  if id == access.admin_id {
+    fail error.conflict("this account signs in by ADMIN_TOKEN alone", code: "is_admin")
+  }
+
   token = auth.new_token()
   tx.must_change(
     "update {access.accounts_for_staff(staff)} set token_hash = {token.hash} where id = {id}"

@@ -62,15 +62,15 @@ fn change_admin_token() -> TestClient {
   with_token("new admin", token)
 }
 
-test "staff can't take a token for account 1, to outlast a change of ADMIN_TOKEN" {
+test "account 1 signs in by the current ADMIN_TOKEN alone" {
   with_server(() => {
-    asked = add_person("Cy", "staff").client.post("/accounts/1/token", "")
-    _ = change_admin_token()
-    if asked.status() == 201 {
-      expect with_token("Cy", asked.text_at("token")).get("/contracts").status() == 401
-    }
+    expect add_person("Cy", "staff").client.post("/accounts/1/token", "").status() == 409
+    expect add_person("Ann").client.post("/accounts/1/token", "").status() == 403
+    expect admin().post("/accounts/1/token", "").status() == 409
+    expect admin().get("/contracts").status() == 200
 
-    expect asked.status() == 409
+    expect change_admin_token().get("/contracts").status() == 200
+    expect admin().get("/contracts").status() == 401
   })
 }
 

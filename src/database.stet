@@ -193,5 +193,15 @@ pub Migrations is db.Schema {
           from stoppage where id = new.stoppage_id)
         """,
     ).block_rollback(),
+
+    // A stored token would still sign in as the admin after ADMIN_TOKEN had been changed.
+    db.step(
+      "admin_has_no_stored_token",
+      """
+        update account set token_hash = null where id = 1;
+        alter table account
+          add constraint admin_has_no_stored_token check (id <> 1 or token_hash is null)
+        """,
+    ),
   ]
 }

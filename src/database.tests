@@ -126,3 +126,10 @@ test "whoever logged a breakdown can't withdraw it" {
     expect breaks("nobody_withdraws_their_own_breakdown", withdrawal)
   })
 }
+
+test "no token is stored for account 1" {
+  with_server(() => {
+    issue: sql.Statement = "update account set token_hash = sha256('a token') where id = 1"
+    expect breaks("admin_has_no_stored_token", issue)
+  })
+}

@@ -6,17 +6,19 @@ import server/scenarios
 import server/test_db
 import ./database
 import ./main
-import ./scenes { Job, Person, test_keys, with_token }
+import ./scenes { Job, Person, admin, test_keys, with_token }
 
 with scenarios
 with Keys, keys.KeyChecks = test_keys()
 
-// The last build in which captains withdrew breakdowns had this many migrations.
+// How many migrations there were when captains could withdraw breakdowns, and account 1 could be
+// issued a token.
 const old_steps = 23
 
 // Ann waited four hours for a ship. She logged two of them as a breakdown, and withdrew that when
 // Bo disputed it.
 const old_rows: Sql = """
+  update account set token_hash = sha256('token of account 1') where id = 1;
   insert into account (name, role, token_hash)
   values ('Ann', 'member', sha256('token of Ann')), ('Bo', 'member', sha256('token of Bo'));
   with signed as (
@@ -54,5 +56,14 @@ test "a breakdown that a captain once withdrew stays withdrawn, and its contract
 
     expect job.accept(job.log("passing_ship", "01-11T08:00", "01-11T09:00")).status() == 200
     expect bo.client.get("{job.path}/statement").json_at("award.waiting_pay") == "6000.00"
+  })
+}
+
+test "a token that was once issued for account 1 stops working, and no other does" {
+  with_old_database(() => {
+    expect with_token("cy", "token of account 1").get("/contracts").status() == 401
+    for client in [admin(), with_token("ann", "token of Ann"), with_token("bo", "token of Bo")] {
+      expect client.get("/contracts").status() == 200
+    }
   })
 }
