@@ -1,6 +1,6 @@
 # Who Pays for Dredging Delays
 
-An HTTP service on Postgres for dredging contracts. Captains log stoppages, and the port's engineer accepts or disputes them. The service assigns each stopped minute to the port, the contractor or the weather, and returns a statement with the waiting pay and a deadline that skips closed seasons. NOTES.md lists the choices that were made where SPEC.md is silent.
+An HTTP service on Postgres for dredging contracts. Captains log stoppages, and the port's engineer accepts or disputes them. The service assigns each stopped minute to the port, the contractor or the weather, and returns a statement with the waiting pay and a deadline that skips closed seasons. NOTES.md has the rules, including those on which SPEC.md is silent.
 
 ## Running it
 
