@@ -13,9 +13,11 @@ None.
 5. Only a contract's captains log its stoppages, only its engineers accept or dispute them, and nobody accepts or disputes one that they logged.
 6. What was logged, decided or agreed is never rewritten, and a withdrawn stoppage stays withdrawn.
 7. Nobody outside a contract, apart from the service's staff, sees or changes it.
-8. Accepting all of the disputed stoppages, or all of the pending ones, gives the award that was shown as their `if_accepted`.
+8. Accepting all of the disputed stoppages, or all of the pending ones, gives the award that was shown as their `if_accepted`. Accepting those that a draft certificate lists does the same for its `to_date`.
 9. Once a breakdown is logged, nothing that the contractor's people do by themselves makes its minutes earn waiting pay. Only an engineer of the contract withdraws one, and never one that they logged.
 10. Once `ADMIN_TOKEN` is changed, nothing but the new one signs in as account 1.
+11. Only a contract's engineers issue its certificates. One that's issued is never changed or removed, and each day up to the last `through` is in exactly one, even when engineers issue at once.
+12. Nothing is paid twice or lost: the `net` figures of certificates 1 to N add up exactly to what the days that they cover were worth when N was issued, however those days were divided.
 
 ## Other rules
 
@@ -24,7 +26,10 @@ None.
 - Waiting isn't paid in a closed season, though those minutes are still assigned to a cause.
 - The terms say whether the port's minutes and the weather's earn pay, extra time, both or neither. The contractor's own minutes earn nothing.
 - A stoppage after the deadline earns pay and extra time like any other, however late the contractor is.
-- An amendment may be backdated as far as the contract's first day, and the statement then changes for those days. No statement is ever frozen as an invoice.
+- An amendment may be backdated as far as the contract's first day, and the statement then changes for those days.
+- A certificate may cover any number of days, including days after the deadline. Every certificate covers at least one new day, so a correction to one that runs through yesterday has to wait until today has ended.
+- Any of a contract's engineers may issue a certificate, even one that covers stoppages which they logged as a captain.
+- A draft reserves nothing. If the record changes before it's issued, the certificate differs from it.
 - A closed season doesn't move the deadline by itself, and only extra time skips one. So if a season covers the agreed date, the work is still due then, but one extra minute moves it past the whole season.
 - A stoppage is logged once it's over, in whole minutes, and no earlier than the contract's first day. One that ends at 09:00 doesn't overlap one that starts then. A long one can be logged in pieces, and minutes that are logged twice count once.
 - A stoppage is never edited. To correct one, it's logged again, and the wrong one is withdrawn.
@@ -42,4 +47,4 @@ None.
 - Ids are numbered across the whole service. So the gaps in one contract's show how many stoppages, decisions, amendments and seasons the others have added, though not whose they are or what they say.
 - An `Idempotency-Key` is remembered for a day. A repeat gets the first reply, even if the stoppage or the season has changed since. A repeat gets 409 if it asks for a token, or comes from someone who has lost their seat.
 - Dates are in the years 2000 to 2999. Money has two decimal places, and an hourly rate is at most 100,000,000.
-- A contract holds up to 50,000 stoppages, 200 versions of its terms and 1,000 closed seasons, counting those that were withdrawn or canceled. One more gets 409, even if it's a breakdown. Decisions have no limit. A note or a reason has up to 2,000 characters.
+- A contract holds up to 50,000 stoppages, 200 versions of its terms and 1,000 closed seasons, counting those that were withdrawn or canceled. One more gets 409, even if it's a breakdown. It also holds up to 1,000 certificates, and after the last of those, changes show only in the statement. Decisions have no limit. A note or a reason has up to 2,000 characters.
