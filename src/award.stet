@@ -1,20 +1,14 @@
 // Adds up what a contract's stoppages have earned, and sets aside those that aren't accepted.
 import ./deadline { Deadline, extend, open_minutes }
+import ./figures { Figures, StoppedMinutes }
 import ./log_book { Entry, Status }
 import ./minutes { Minute, covers }
 import ./owed { accepts_all, is_owed, same_award, sum_is_owed }
 import ./terms { Cause, Money }
 import ./timeline { Line, Record, assign, is_assigned }
 
-pub data StoppedMinutes { port: Int, contractor: Int, weather: Int, total: Int }
-
 // `deadline` is the first minute that's too late.
-pub data Award {
-  minutes: StoppedMinutes,
-  waiting_pay: Money,
-  extra_minutes: Int,
-  deadline: Deadline,
-}
+pub data Award { figures: Figures, deadline: Deadline }
 
 // Stoppages that earn nothing yet, and what the whole award would be if they were all accepted.
 pub data SetAside { entries: List<Entry>, if_accepted: Award }
@@ -85,8 +79,8 @@ pub spec fn assigned_to(lines: [Line], cause: Cause) -> Int {
   lines.sum(line => if line.cause == cause { length(line) } else { 0 })
 }
 
-pub spec fn adds_up(award: Award, lines: [Line], record: Record, due: Int) -> Bool {
-  (minutes, ends) = (award.minutes, award.deadline)
+pub spec fn is_sum_of(figures: Figures, lines: [Line]) -> Bool {
+  minutes = figures.stopped_minutes
   sixtieths_of_a_cent = lines.sum(line => length(line) * line.remedy.pay_per_hour.units)
   earned_minutes = lines.sum(line => if line.remedy.earns_time { length(line) } else { 0 })
 
@@ -94,14 +88,26 @@ pub spec fn adds_up(award: Award, lines: [Line], record: Record, due: Int) -> Bo
     and minutes.contractor == assigned_to(lines, :contractor)
     and minutes.weather == assigned_to(lines, :weather)
     and minutes.total == minutes.port + minutes.contractor + minutes.weather
-    and -30 < award.waiting_pay.units * 60 - sixtieths_of_a_cent <= 30
-    and award.extra_minutes == earned_minutes
-    and open_minutes(record.closed, due, ends) == earned_minutes
+    and -30 < figures.waiting_pay.units * 60 - sixtieths_of_a_cent <= 30
+    and figures.extra_minutes == earned_minutes
+}
+
+pub spec fn adds_up(award: Award, lines: [Line], record: Record, due: Int) -> Bool {
+  ends = award.deadline
+  is_sum_of(award.figures, lines)
+    and open_minutes(record.closed, due, ends) == award.figures.extra_minutes
     and (ends == due or ends > due and not covers(record.closed, ends - 1))
 }
 
 fn add_up(lines: [Line], record: Record, due: Minute) -> Award {
   claim adds_up(result, lines, record, due)
+
+  figures = figures_of(lines)
+  Award { figures, deadline: extend(due, figures.extra_minutes, record.closed) }
+}
+
+fn figures_of(lines: [Line]) -> Figures {
+  claim is_sum_of(result, lines)
 
   port = minutes_of(lines, :port)
   contractor = minutes_of(lines, :contractor)
@@ -110,11 +116,15 @@ fn add_up(lines: [Line], record: Record, due: Minute) -> Award {
 
   // Pay is rounded once, so that logging a wait in many pieces earns no more than logging it whole.
   sixty_times_pay = lines.sum(line => line.span.size() * line.remedy.pay_per_hour.units)
-  Award {
-    minutes: StoppedMinutes { port, contractor, weather, total: port + contractor + weather },
+  Figures {
+    stopped_minutes: StoppedMinutes {
+      port,
+      contractor,
+      weather,
+      total: port + contractor + weather,
+    },
     waiting_pay: Money.units(sixty_times_pay).div(60, :half_up),
     extra_minutes,
-    deadline: extend(due, extra_minutes, record.closed),
   }
 }
 

@@ -21,7 +21,7 @@ fn ship(from: Minute, to: Minute) -> Entry {
 }
 
 fn pay_for(entries: [Entry], rate: Rate) -> Money {
-  settle(Record { entries, schedule: ships_pay(rate), closed: [] }, 1000).award.waiting_pay
+  settle(Record { entries, schedule: ships_pay(rate), closed: [] }, 1000).award.figures.waiting_pay
 }
 
 test "pay is rounded once, and half a cent goes up" {
@@ -39,7 +39,8 @@ test "accepting a stoppage can lower the pay, if its cause comes first and pays 
   swell = Entry { ..ship(0, 30), kind: :rough_water, status: :disputed }
   settled =
     settle(Record { entries: [ship(0, 60), swell], schedule: ships_pay(100), closed: [] }, 1000)
-  expect settled.award.waiting_pay == 100 and settled.disputed.if_accepted.waiting_pay == 50
+  expect settled.award.figures.waiting_pay == 100
+    and settled.disputed.if_accepted.figures.waiting_pay == 50
 }
 
 // ## A slow model, written from README.md, that looks at each minute by itself
@@ -130,12 +131,18 @@ fn Case.model(self, also_counted: Status) -> Award {
     ends += 1
   }
 
-  Award {
-    minutes: StoppedMinutes { port, contractor, weather, total: port + contractor + weather },
+  figures = Figures {
+    stopped_minutes: StoppedMinutes {
+      port,
+      contractor,
+      weather,
+      total: port + contractor + weather,
+    },
     waiting_pay: Money.units((owed + 30) / 60),
     extra_minutes: extra,
-    deadline: ends,
   }
+
+  Award { figures, deadline: ends }
 }
 
 fn Case.record(self) -> Record {

@@ -48,14 +48,14 @@ spec fn worth(record: Record, counted: [Status], measure: Measure, until: Int) -
 }
 
 pub spec fn is_owed(award: Award, record: Record, counted: [Status], due: Int) -> Bool {
-  (minutes, ends) = (award.minutes, award.deadline)
+  (minutes, ends) = (award.figures.stopped_minutes, award.deadline)
   minutes.port == worth(record, counted, :minutes_of(:port), end_of_time)
     and minutes.contractor == worth(record, counted, :minutes_of(:contractor), end_of_time)
     and minutes.weather == worth(record, counted, :minutes_of(:weather), end_of_time)
     and minutes.total == minutes.port + minutes.contractor + minutes.weather
-    and -30 < award.waiting_pay.units * 60 - worth(record, counted, :pay, end_of_time) <= 30
-    and award.extra_minutes == worth(record, counted, :extra_time, end_of_time)
-    and open_minutes(record.closed, due, ends) == award.extra_minutes
+    and -30 < award.figures.waiting_pay.units * 60 - worth(record, counted, :pay, end_of_time) <= 30
+    and award.figures.extra_minutes == worth(record, counted, :extra_time, end_of_time)
+    and open_minutes(record.closed, due, ends) == award.figures.extra_minutes
     and (ends == due or ends > due and not covers(record.closed, ends - 1))
 }
 

@@ -6,10 +6,11 @@ import server/http
 import server/verbs { Verbs }
 import ./access { Reader }
 import ./amendments
-import ./award { Award, SetAside, StoppedMinutes, assigned_to, length, settle }
+import ./award { Award, SetAside, assigned_to, length, settle }
 import ./calendar { Calendar, instant }
 import ./contracts { Contract }
 import ./dated
+import ./figures { StoppedMinutes }
 import ./log_book { Entry, Kind }
 import ./seasons
 import ./stoppages
@@ -99,9 +100,9 @@ fn AwardView.of(earned: Award, local: Calendar) -> AwardView {
   claim shows_award(result, earned)
 
   AwardView {
-    stopped_minutes: earned.minutes,
-    waiting_pay: earned.waiting_pay,
-    extra_minutes: earned.extra_minutes,
+    stopped_minutes: earned.figures.stopped_minutes,
+    waiting_pay: earned.figures.waiting_pay,
+    extra_minutes: earned.figures.extra_minutes,
     deadline: instant(earned.deadline),
     completion_date: local.date_of(earned.deadline - 1),
   }
@@ -171,9 +172,9 @@ fn EntryView.of(entry: Entry) -> EntryView {
 spec fn is_minute(at: Timestamp, minute: Int) -> Bool { at.to_parts() == (minute * 60, 0) }
 
 spec fn shows_award(view: AwardView, earned: Award) -> Bool {
-  view.stopped_minutes == earned.minutes
-    and view.waiting_pay == earned.waiting_pay
-    and view.extra_minutes == earned.extra_minutes
+  view.stopped_minutes == earned.figures.stopped_minutes
+    and view.waiting_pay == earned.figures.waiting_pay
+    and view.extra_minutes == earned.figures.extra_minutes
     and is_minute(view.deadline, earned.deadline)
 }
 
