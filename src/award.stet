@@ -3,7 +3,7 @@ import ./deadline { Deadline, extend, open_minutes }
 import ./figures { Figures, StoppedMinutes }
 import ./log_book { Entry, Status }
 import ./minutes { Minute, covers }
-import ./owed { accepts_all, is_owed, same_award, sum_is_owed }
+import ./owed { accepts_all, is_owed, same_award, sum_is_worth }
 import ./terms { Cause, Money }
 import ./timeline { Line, Record, assign, is_assigned }
 
@@ -15,8 +15,9 @@ pub data SetAside { entries: List<Entry>, if_accepted: Award }
 
 pub data Settlement { lines: List<Line>, award: Award, disputed: SetAside, pending: SetAside }
 
-pub fn settle(record: Record, due: Minute) -> Settlement {
-  claim result.lines == assign(record, [:accepted])
+// Only the stopped minutes before `until` count. The deadline skips later closed seasons too.
+pub fn settle(record: Record, due: Minute, until: Minute) -> Settlement {
+  claim result.lines == assign(record, [:accepted], until)
   claim adds_up(result.award, result.lines, record, due)
 
   // Only a minute that the engineer accepted can earn anything.
@@ -28,44 +29,56 @@ pub fn settle(record: Record, due: Minute) -> Settlement {
     }
   }
 
-  claim result.disputed.entries == record.entries.filter(entry => entry.status == :disputed)
-  claim result.pending.entries == record.entries.filter(entry => entry.status == :pending)
+  claim result.disputed.entries
+    == record.entries.filter(entry => entry.status == :disputed and entry.span.from < until)
+  claim result.pending.entries
+    == record.entries.filter(entry => entry.status == :pending and entry.span.from < until)
 
   // Each award is what its minutes are worth, one by one.
-  claim is_owed(result.award, record, [:accepted], due)
-  claim is_owed(result.disputed.if_accepted, record, [:accepted, :disputed], due)
-  claim is_owed(result.pending.if_accepted, record, [:accepted, :pending], due)
+  claim is_owed(result.award, record, [:accepted], due, until)
+  claim is_owed(result.disputed.if_accepted, record, [:accepted, :disputed], due, until)
+  claim is_owed(result.pending.if_accepted, record, [:accepted, :pending], due, until)
 
-  lines = assign(record, [:accepted])
+  lines = assign(record, [:accepted], until)
   award = add_up(lines, record, due)
-  proof sum_is_owed(award, lines, record, [:accepted], due)
+  proof sum_is_worth(award.figures, lines, record, [:accepted], 0, until)
   Settlement {
     award,
     lines,
-    disputed: set_aside(record, due, :disputed),
-    pending: set_aside(record, due, :pending),
+    disputed: set_aside(record, due, until, :disputed),
+    pending: set_aside(record, due, until, :pending),
   }
 }
 
-fn set_aside(record: Record, due: Minute, status: Status) -> SetAside {
-  claim result.entries == record.entries.filter(entry => entry.status == status)
-  claim is_owed(result.if_accepted, record, [:accepted, status], due)
+fn set_aside(record: Record, due: Minute, until: Minute, status: Status) -> SetAside {
+  claim result.entries
+    == record.entries.filter(entry => entry.status == status and entry.span.from < until)
+  claim is_owed(result.if_accepted, record, [:accepted, status], due, until)
 
-  lines = assign(record, [:accepted, status])
+  lines = assign(record, [:accepted, status], until)
   if_accepted = add_up(lines, record, due)
-  proof sum_is_owed(if_accepted, lines, record, [:accepted, status], due)
-  SetAside { entries: record.entries.filter(entry => entry.status == status), if_accepted }
+  proof sum_is_worth(if_accepted.figures, lines, record, [:accepted, status], 0, until)
+  SetAside {
+    entries: record.entries.filter(entry => entry.status == status and entry.span.from < until),
+    if_accepted,
+  }
 }
 
 // Neither side is surprised: accepting those stoppages gives the very award that they were shown.
-pub proof fn if_accepted_comes_true(before: Record, status: Status, after: Record, due: Minute) {
-  require status is :disputed | :pending, accepts_all(before, status, after)
-  claim if settle(before, due) returns shown and settle(after, due) returns given {
+pub proof fn if_accepted_comes_true(
+  before: Record,
+  status: Status,
+  after: Record,
+  due: Minute,
+  until: Minute,
+) {
+  require status is :disputed | :pending, accepts_all(before, status, after, until)
+  claim if settle(before, due, until) returns shown and settle(after, due, until) returns given {
     given.award == shown_for(shown, status)
   }
 
-  if settle(before, due) returns shown and settle(after, due) returns given {
-    same_award(shown_for(shown, status), given.award, before, status, after, due)
+  if settle(before, due, until) returns shown and settle(after, due, until) returns given {
+    same_award(shown_for(shown, status), given.award, before, status, after, due, until)
   }
 }
 

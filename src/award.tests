@@ -21,7 +21,11 @@ fn ship(from: Minute, to: Minute) -> Entry {
 }
 
 fn pay_for(entries: [Entry], rate: Rate) -> Money {
-  settle(Record { entries, schedule: ships_pay(rate), closed: [] }, 1000).award.figures.waiting_pay
+  settle(
+    Record { entries, schedule: ships_pay(rate), closed: [] },
+    1000,
+    end_of_time,
+  ).award.figures.waiting_pay
 }
 
 test "pay is rounded once, and half a cent goes up" {
@@ -37,8 +41,11 @@ test "the longest wait at the highest rate is paid exactly" {
 
 test "accepting a stoppage can lower the pay, if its cause comes first and pays less" {
   swell = Entry { ..ship(0, 30), kind: :rough_water, status: :disputed }
-  settled =
-    settle(Record { entries: [ship(0, 60), swell], schedule: ships_pay(100), closed: [] }, 1000)
+  settled = settle(
+    Record { entries: [ship(0, 60), swell], schedule: ships_pay(100), closed: [] },
+    1000,
+    end_of_time,
+  )
   expect settled.award.figures.waiting_pay == 100
     and settled.disputed.if_accepted.figures.waiting_pay == 50
 }
@@ -92,9 +99,9 @@ fn Case.terms_at(self, minute: Int) -> Terms {
   latest.terms()
 }
 
-fn Case.model(self, also_counted: Status) -> Award {
+fn Case.model(self, also_counted: Status, until: Int = 60) -> Award {
   var port = 0, contractor = 0, weather = 0, owed = 0, extra = 0
-  for minute in 0..60 {
+  for minute in 0..until {
     now = @logged.filter(it => it.from <= minute < it.from + it.length and it.status != :withdrawn)
     counted = now.filter(it => it.status == :accepted or it.status == also_counted)
     agreed = @terms_at(minute)
@@ -160,8 +167,15 @@ fn Case.record(self) -> Record {
 }
 
 test "every total matches the model" (case: Case) {
-  settled = settle(case.record(), case.due)
+  settled = settle(case.record(), case.due, end_of_time)
   expect settled.award == case.model(:accepted)
   expect settled.disputed.if_accepted == case.model(:disputed)
   expect settled.pending.if_accepted == case.model(:pending)
+}
+
+test "every total up to a cut matches the model" (case: Case, until: Early) {
+  settled = settle(case.record(), case.due, until)
+  expect settled.award == case.model(:accepted, until)
+  expect settled.disputed.if_accepted == case.model(:disputed, until)
+  expect settled.pending.if_accepted == case.model(:pending, until)
 }

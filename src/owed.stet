@@ -1,13 +1,11 @@
 // What the stoppages are worth, a minute at a time and with no lines. Only claims use this.
-import ./award { Award, adds_up }
+import ./award { Award, is_sum_of }
 import ./deadline { later_gives_more, open_minutes }
+import ./figures { Figures }
 import ./log_book { Status }
-import ./minutes { covers, end_of_time }
+import ./minutes { covers }
 import ./terms { Cause, Terms }
-import ./timeline {
-  Line, Record, are_in_order, assign, follows_terms, hold_at, is_assigned, is_broken_down,
-  is_stopped, is_stopped_by,
-}
+import ./timeline { Line, Record, account_for, is_broken_down, is_stopped_by }
 
 // `pay` is in sixtieths of a cent.
 type Measure = minutes_of(Cause) | pay | extra_time
@@ -39,37 +37,58 @@ spec fn worth_of_minute(record: Record, counted: [Status], measure: Measure, min
   }
 }
 
-// Adds up each minute before `until`.
-spec fn worth(record: Record, counted: [Status], measure: Measure, until: Int) -> Int {
-  decreases until
+// Adds up each minute in `from..until`.
+spec fn worth(record: Record, counted: [Status], measure: Measure, from: Int, until: Int) -> Int {
+  decreases until - from
 
-  if until <= 0 { return 0 }
-  worth(record, counted, measure, until - 1) + worth_of_minute(record, counted, measure, until - 1)
+  if until <= from { return 0 }
+  worth(record, counted, measure, from, until - 1)
+    + worth_of_minute(record, counted, measure, until - 1)
 }
 
-pub spec fn is_owed(award: Award, record: Record, counted: [Status], due: Int) -> Bool {
-  (minutes, ends) = (award.figures.stopped_minutes, award.deadline)
-  minutes.port == worth(record, counted, :minutes_of(:port), end_of_time)
-    and minutes.contractor == worth(record, counted, :minutes_of(:contractor), end_of_time)
-    and minutes.weather == worth(record, counted, :minutes_of(:weather), end_of_time)
+// Whether these are the figures for the minutes in `from..until`, with their pay rounded once.
+pub spec fn is_worth(
+  figures: Figures,
+  record: Record,
+  counted: [Status],
+  from: Int,
+  until: Int,
+) -> Bool {
+  minutes = figures.stopped_minutes
+  minutes.port == worth(record, counted, :minutes_of(:port), from, until)
+    and minutes.contractor == worth(record, counted, :minutes_of(:contractor), from, until)
+    and minutes.weather == worth(record, counted, :minutes_of(:weather), from, until)
     and minutes.total == minutes.port + minutes.contractor + minutes.weather
-    and -30 < award.figures.waiting_pay.units * 60 - worth(record, counted, :pay, end_of_time) <= 30
-    and award.figures.extra_minutes == worth(record, counted, :extra_time, end_of_time)
+    and -30 < figures.waiting_pay.units * 60 - worth(record, counted, :pay, from, until) <= 30
+    and figures.extra_minutes == worth(record, counted, :extra_time, from, until)
+}
+
+pub spec fn is_owed(award: Award, record: Record, counted: [Status], due: Int, until: Int) -> Bool {
+  ends = award.deadline
+  is_worth(award.figures, record, counted, 0, until)
     and open_minutes(record.closed, due, ends) == award.figures.extra_minutes
     and (ends == due or ends > due and not covers(record.closed, ends - 1))
 }
 
 // ## Lines add up to the same
 
-pub proof fn sum_is_owed(award: Award, lines: [Line], record: Record, counted: [Status], due: Int) {
-  require lines == assign(record, counted), adds_up(award, lines, record, due)
-  claim is_owed(award, record, counted, due)
+pub proof fn sum_is_worth(
+  figures: Figures,
+  lines: [Line],
+  record: Record,
+  counted: [Status],
+  from: Int,
+  until: Int,
+) {
+  require 0 <= from <= until, account_for(lines, record, counted, from, until)
+  require is_sum_of(figures, lines)
+  claim is_worth(figures, record, counted, from, until)
 
-  lines_agree(lines, record, counted, :minutes_of(:port), end_of_time)
-  lines_agree(lines, record, counted, :minutes_of(:contractor), end_of_time)
-  lines_agree(lines, record, counted, :minutes_of(:weather), end_of_time)
-  lines_agree(lines, record, counted, :pay, end_of_time)
-  lines_agree(lines, record, counted, :extra_time, end_of_time)
+  lines_agree(lines, record, counted, :minutes_of(:port), from, until)
+  lines_agree(lines, record, counted, :minutes_of(:contractor), from, until)
+  lines_agree(lines, record, counted, :minutes_of(:weather), from, until)
+  lines_agree(lines, record, counted, :pay, from, until)
+  lines_agree(lines, record, counted, :extra_time, from, until)
 }
 
 spec fn per_minute(line: Line, measure: Measure) -> Int {
@@ -84,32 +103,25 @@ spec fn worth_of_lines(lines: [Line], measure: Measure) -> Int {
   lines.sum(line => (line.span.to - line.span.from) * per_minute(line, measure))
 }
 
-// `lines` are what `assign` claims, for the minutes before `until`.
 proof fn lines_agree(
   lines: [Line],
   record: Record,
   counted: [Status],
   measure: Measure,
+  since: Int,
   until: Int,
 ) {
-  require until >= 0, are_in_order(lines)
-  require every line in lines { line.span.to <= until and follows_terms(line) }
-  require every line in lines {
-    every minute in line.span.from..line.span.to { hold_at(line.facts, record, counted, minute) }
-  }
-
-  require every minute in 0..until {
-    if is_stopped(record.entries, counted, minute) { is_assigned(lines, minute) }
-  }
-
+  require 0 <= since <= until, account_for(lines, record, counted, since, until)
   decreases lines.size
-  claim worth_of_lines(lines, measure) == worth(record, counted, measure, until)
+  claim worth_of_lines(lines, measure) == worth(record, counted, measure, since, until)
 
   if lines.last() is some(last) {
     (from, to) = (last.span.from, last.span.to)
-    lines_agree(lines[..lines.size - 1], record, counted, measure, from)
-    steady(record, counted, measure, from, to, per_minute(last, measure))
-    steady(record, counted, measure, to, until, 0)
+    lines_agree(lines[..lines.size - 1], record, counted, measure, since, from)
+    steady(record, counted, measure, since, from, to, per_minute(last, measure))
+    steady(record, counted, measure, since, to, until, 0)
+  } else {
+    steady(record, counted, measure, since, since, until, 0)
   }
 }
 
@@ -117,23 +129,25 @@ proof fn steady(
   record: Record,
   counted: [Status],
   measure: Measure,
+  since: Int,
   from: Int,
   to: Int,
   each: Int,
 ) {
-  require 0 <= from <= to
+  require since <= from <= to
   require every minute in from..to { worth_of_minute(record, counted, measure, minute) == each }
   decreases to - from
-  claim worth(record, counted, measure, to)
-    == worth(record, counted, measure, from) + (to - from) * each
+  claim worth(record, counted, measure, since, to)
+    == worth(record, counted, measure, since, from) + (to - from) * each
 
-  if from < to { steady(record, counted, measure, from, to - 1, each) }
+  if from < to { steady(record, counted, measure, since, from, to - 1, each) }
 }
 
 // ## Counting a status is the same as accepting it
 
-// `after` is `before`, once the engineer has accepted every stoppage that had this status.
-pub spec fn accepts_all(before: Record, status: Status, after: Record) -> Bool {
+// `after` is `before`, once the engineer has accepted every stoppage that had this status and began
+// before `until`.
+pub spec fn accepts_all(before: Record, status: Status, after: Record, until: Int) -> Bool {
   after.schedule == before.schedule
     and after.closed == before.closed
     and after.entries.size == before.entries.size
@@ -141,7 +155,7 @@ pub spec fn accepts_all(before: Record, status: Status, after: Record) -> Bool {
       after.entries[at].kind == before.entries[at].kind
         and after.entries[at].span == before.entries[at].span
         and after.entries[at].status
-          == (if before.entries[at].status == status {
+          == (if before.entries[at].status == status and before.entries[at].span.from < until {
             :accepted
           } else {
             before.entries[at].status
@@ -156,16 +170,18 @@ pub proof fn same_award(
   status: Status,
   after: Record,
   due: Int,
+  until: Int,
 ) {
-  require status != :withdrawn, accepts_all(before, status, after)
-  require is_owed(shown, before, [:accepted, status], due), is_owed(given, after, [:accepted], due)
+  require status != :withdrawn, accepts_all(before, status, after, until)
+  require is_owed(shown, before, [:accepted, status], due, until),
+    is_owed(given, after, [:accepted], due, until)
   claim shown == given
 
-  accepting_agrees(before, status, after, :minutes_of(:port), end_of_time)
-  accepting_agrees(before, status, after, :minutes_of(:contractor), end_of_time)
-  accepting_agrees(before, status, after, :minutes_of(:weather), end_of_time)
-  accepting_agrees(before, status, after, :pay, end_of_time)
-  accepting_agrees(before, status, after, :extra_time, end_of_time)
+  accepting_agrees(before, status, after, :minutes_of(:port), until, until)
+  accepting_agrees(before, status, after, :minutes_of(:contractor), until, until)
+  accepting_agrees(before, status, after, :minutes_of(:weather), until, until)
+  accepting_agrees(before, status, after, :pay, until, until)
+  accepting_agrees(before, status, after, :extra_time, until, until)
   later_gives_more(
     before.closed,
     due,
@@ -180,14 +196,15 @@ proof fn accepting_agrees(
   after: Record,
   measure: Measure,
   until: Int,
+  to: Int,
 ) {
-  require status != :withdrawn, accepts_all(before, status, after)
-  decreases until
-  claim worth(before, [:accepted, status], measure, until)
-    == worth(after, [:accepted], measure, until)
+  require status != :withdrawn, accepts_all(before, status, after, until), to <= until
+  decreases to
+  claim worth(before, [:accepted, status], measure, 0, to)
+    == worth(after, [:accepted], measure, 0, to)
 
-  if until > 0 {
-    accepting_agrees(before, status, after, measure, until - 1)
-    prove is_broken_down(before.entries, until - 1) == is_broken_down(after.entries, until - 1)
+  if to > 0 {
+    accepting_agrees(before, status, after, measure, until, to - 1)
+    prove is_broken_down(before.entries, to - 1) == is_broken_down(after.entries, to - 1)
   }
 }

@@ -12,6 +12,7 @@ import ./contracts { Contract }
 import ./dated
 import ./figures { StoppedMinutes }
 import ./log_book { Entry, Kind }
+import ./minutes { end_of_time }
 import ./seasons
 import ./stoppages
 import ./terms { Cause, Money }
@@ -45,7 +46,11 @@ data Statement is Json {
 
 fn Statement.of(contract: Contract, record: Record) -> Statement {
   // It shows what was settled, with the work first due at the end of `due_on`.
-  claim if settle(record, contract.calendar().minute_after(contract.due_on)) returns settled {
+  claim if settle(
+    record,
+    contract.calendar().minute_after(contract.due_on),
+    end_of_time,
+  ) returns settled {
     shows_award(result.award, settled.award)
       and shows_award(result.disputed.if_accepted, settled.disputed.if_accepted)
       and shows_award(result.pending.if_accepted, settled.pending.if_accepted)
@@ -75,7 +80,7 @@ fn Statement.of(contract: Contract, record: Record) -> Statement {
   }
 
   local = contract.calendar()
-  settled = settle(record, local.minute_after(contract.due_on))
+  settled = settle(record, local.minute_after(contract.due_on), end_of_time)
   lines = settled.lines.map(LineView.of)
   proof same_sums(lines, settled.lines)
   Statement {

@@ -71,13 +71,34 @@ pub spec fn are_in_order(lines: [Line]) -> Bool {
   }
 }
 
+// Whether the lines have each stopped minute in `from..until` once, as the rules above give it.
+pub spec fn account_for(
+  lines: [Line],
+  record: Record,
+  counted: [Status],
+  from: Int,
+  until: Int,
+) -> Bool {
+  are_in_order(lines)
+    and (every line in lines {
+      from <= line.span.from and line.span.to <= until and follows_terms(line)
+    })
+    and (every line in lines {
+      every minute in line.span.from..line.span.to { hold_at(line.facts, record, counted, minute) }
+    })
+    and every minute in from..until {
+      if is_stopped(record.entries, counted, minute) { is_assigned(lines, minute) }
+    }
+}
+
 // ## Working them out
 
-pub fn assign(record: Record, counted: [Status]) -> List<Line> {
+// It leaves out the minutes from `until` on, so a stoppage that runs past then is cut there.
+pub fn assign(record: Record, counted: [Status], until: Minute) -> List<Line> {
   // Every stopped minute is in exactly one line, and no other minute is in any.
   claim are_in_order(result)
   claim every minute: Int {
-    is_assigned(result, minute) == is_stopped(record.entries, counted, minute)
+    is_assigned(result, minute) == (minute < until and is_stopped(record.entries, counted, minute))
   }
 
   // Each of a line's minutes gets the cause and the remedy that the terms then in force give it.
@@ -85,7 +106,7 @@ pub fn assign(record: Record, counted: [Status]) -> List<Line> {
     every minute in line.span.from..line.span.to { hold_at(line.facts, record, counted, minute) }
   }
 
-  claim every line in result { follows_terms(line) }
+  claim every line in result { line.span.to <= until and follows_terms(line) }
 
   // The port never pays for a minute that the contractor says its vessel was broken down.
   claim every line in result {
@@ -107,9 +128,9 @@ pub fn assign(record: Record, counted: [Status]) -> List<Line> {
 
   layers = Layers.of(record, counted)
   var lines = List<Line>(), from: Minute = 0
-  while from < end_of_time {
+  while from < until {
     // The lines so far account for each minute before `from`, once.
-    invariant are_in_order(lines)
+    invariant from <= until and are_in_order(lines)
     invariant every line in lines { line.span.to <= from and follows_terms(line) }
     invariant every minute: Int {
       is_assigned(lines, minute) == (minute < from and is_stopped(record.entries, counted, minute))
@@ -119,7 +140,8 @@ pub fn assign(record: Record, counted: [Status]) -> List<Line> {
       every minute in line.span.from..line.span.to { hold_at(line.facts, record, counted, minute) }
     }
 
-    (facts, to) = layers.facts_from(record.schedule, from)
+    (facts, changes_at) = layers.facts_from(record.schedule, from)
+    to = min(changes_at, until)
     terms = facts.period.terms
     if terms.prevailing(facts.causes) is some(cause) {
       remedy = terms.remedy(cause, facts.is_broken_down, facts.is_closed)

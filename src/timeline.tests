@@ -25,8 +25,9 @@ fn describe(
   entries: [Entry],
   schedule: Schedule = [period(1, 0, [:contractor, :weather, :port])],
   closed: [Span] = [],
+  until: Minute = end_of_time,
 ) -> List<Text> {
-  assign(Record { entries, schedule, closed }, [:accepted]).map(line => {
+  assign(Record { entries, schedule, closed }, [:accepted], until).map(line => {
     pay = if line.remedy.pay_per_hour > 0 { " pay" } else { "" }
     time = if line.remedy.earns_time { " time" } else { "" }
     "{line.span.from}-{line.span.to} {line.cause}{pay}{time}"
@@ -70,4 +71,11 @@ test "a breakdown stops pay before it's accepted, and until it's withdrawn" {
 test "a stoppage in a closed season has a cause, and earns nothing" {
   expect describe([entry(:passing_ship, 10, 40)], closed: [Span { from: 20, to: 30 }])
     == ["10-20 port pay time", "20-30 port", "30-40 port pay time"]
+}
+
+test "a stoppage that runs past the cut is cut there, and one that begins at it is left out" {
+  entries = [entry(:passing_ship, 10, 40), entry(:breakdown, 30, 50)]
+  expect describe(entries, until: 10).is_empty()
+  expect describe(entries, until: 30) == ["10-30 port pay time"]
+  expect describe(entries, until: 31) == ["10-30 port pay time", "30-31 contractor"]
 }
