@@ -119,7 +119,7 @@ fn add_up(lines: [Line], record: Record, due: Minute) -> Award {
   Award { figures, deadline: extend(due, figures.extra_minutes, record.closed) }
 }
 
-fn figures_of(lines: [Line]) -> Figures {
+pub fn figures_of(lines: [Line]) -> Figures {
   claim is_sum_of(result, lines)
 
   port = minutes_of(lines, :port)

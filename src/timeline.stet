@@ -171,6 +171,15 @@ pub fn assign(record: Record, counted: [Status], until: Minute) -> List<Line> {
   lines
 }
 
+// Returns the parts of the lines that are in `from..until`. The lines have to be in order.
+pub fn cut(lines: [Line], from: Minute, until: Minute) -> List<Line> {
+  if until <= from { return [] }
+  rest = lines[lines.partition_point(line => line.span.to <= from)..]
+  rest[..rest.partition_point(line => line.span.from < until)].map(line => {
+    Line { ..line, span: Span { from: max(line.span.from, from), to: min(line.span.to, until) } }
+  })
+}
+
 // The minutes in which each fact holds.
 data Layers { port: Cover, contractor: Cover, weather: Cover, broken_down: Cover, closed: Cover }
 
