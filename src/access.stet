@@ -279,3 +279,14 @@ pub fn seasons(reader: Reader) -> sql.Rows<Seasons> {
 pub fn seasons_to_change(registrar: Registrar) -> sql.Writable<Seasons, sql.Everyone> {
   Seasons.rows().restrict_to("contract_id = {registrar.reader.contract}")
 }
+
+pub type Certificates {}
+Certificates is tables.Shared { name = "certificate" }
+
+pub fn certificates(reader: Reader) -> sql.Rows<Certificates> {
+  Certificates.rows().where("contract_id = {reader.contract}").read_only()
+}
+
+pub fn certificates_to_issue(engineer: Engineer) -> sql.Writable<Certificates, sql.Everyone> {
+  Certificates.rows().restrict_to("contract_id = {engineer.reader.contract}")
+}

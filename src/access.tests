@@ -28,6 +28,7 @@ fn set_up_contract(name: Str) -> Customer {
   _ = job.log("passing_ship", "01-13T08:00", "01-13T09:00", name)
   _ = job.dispute(job.log("breakdown", "01-14T08:00", "01-14T09:00", name), name)
   job.take_to("breakdown", job.log("breakdown", "01-15T08:00", "01-15T09:00", name), :withdrawn)
+  expect job.certify("2027-01-12").status() == 201
 
   (captain, engineer) = (job.captain.client, job.engineer.client)
   Customer {
@@ -45,6 +46,7 @@ fn set_up_contract(name: Str) -> Customer {
       ([engineer, captain], "select * from seat"),
       ([engineer, captain], "select * from terms"),
       ([engineer, captain], "select * from closed_season"),
+      ([captain, admin()], "select * from certificate"),
       ([captain], "select * from decision where status <> 'withdrawn'"),
       ([captain], "select id from stoppage where kind = 'breakdown' and status = 'withdrawn'"),
       ([engineer], "select id from stoppage where kind <> 'breakdown' and status = 'withdrawn'"),
@@ -69,7 +71,7 @@ test "no run of requests breaks a rule or gets a 500" (seed: request_search.Seed
 
 // The first test knows a leak by its text. This one would also notice one in a total or a refusal.
 // Both worlds add as many rows, since ids run across all contracts and give that number away.
-test "an outsider can't tell what was logged, decided or agreed on a contract" {
+test "an outsider can't tell what was logged, decided, agreed or certified on a contract" {
   set_time_limit(5m)
   two_worlds.run(with_server, worlds => {
     (job, other) = (add_job("north"), add_job("south"))
@@ -80,11 +82,13 @@ test "an outsider can't tell what was logged, decided or agreed on a contract" {
       () => {
         _ = job.close("2027-01-01", "2027-01-02")
         _ = job.amend("2027-01-05", terms_body(port_pay: "1"))
+        _ = job.certify("2027-01-01")
         job.accept(job.log("breakdown", "01-10T08:00", "01-10T09:00"))
       },
       () => {
         _ = job.close("2027-01-08", "2027-12-31")
         _ = job.amend("2027-02-05", terms_body(port_pay: "2"))
+        _ = job.certify("2027-02-28")
         job.withdraw(job.log("rough_water", "01-11T08:00", "01-11T12:00"))
       },
     )

@@ -34,7 +34,7 @@ pub fn Calendar.first_minute(self, day: Day) -> Minute { minute_at(@start_of(day
 // The first minute after the day, which isn't always 24 hours after its first.
 pub fn Calendar.minute_after(self, day: Day) -> Minute { minute_at(@start_of(day_after(day))) }
 
-fn day_after(day: Date) -> Date {
+pub fn day_after(day: Date) -> Date {
   day.plus_days(1) else panic("days and deadlines are long before the last Date")
 }
 

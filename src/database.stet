@@ -203,5 +203,34 @@ pub Migrations is db.Schema {
           add constraint admin_has_no_stored_token check (id <> 1 or token_hash is null)
         """,
     ),
+    db.step(
+      "create_certificate",
+      """
+        create table certificate (
+          contract_id bigint not null references contract,
+          number bigint not null,
+          first_day date not null,
+          last_day date not null,
+          net jsonb not null,
+          billed jsonb not null,
+          document text not null,
+          primary key (contract_id, number),
+          check (first_day <= last_day))
+        """,
+    ),
+
+    // After a gap in the numbers the subquery is null, which breaks the rule too.
+    db_rules.on_insert(
+      "certificate_follows_the_last",
+      "certificate",
+      """
+        new.first_day = case when new.number = 1
+          then (select starts_on from contract where id = new.contract_id)
+          else (select last_day + 1 from certificate
+            where contract_id = new.contract_id and number = new.number - 1) end
+        """,
+    ),
+    db_rules.on_update("certificate_is_final", "certificate", "false"),
+    db_rules.on_delete("certificate_is_kept", "certificate", "false"),
   ]
 }

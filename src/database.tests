@@ -133,3 +133,42 @@ test "no token is stored for account 1" {
     expect breaks("admin_has_no_stored_token", issue)
   })
 }
+
+test "a certificate is never changed or removed" {
+  with_server(() => {
+    expect add_job().certify("2027-01-31").status() == 201
+    expect breaks("certificate_is_final", "update certificate set document = ''")
+    expect breaks("certificate_is_kept", "delete from certificate")
+  })
+}
+
+fn certifying(contract: Int, number: Int, first_day: Str, last_day: Str) -> sql.Statement {
+  """
+    insert into certificate (contract_id, number, first_day, last_day, net, billed, document)
+    values ({contract}, {number}, {first_day}::text::date, {last_day}::text::date, '0', '0', '')
+    """
+}
+
+test "certificates leave no gap in their numbers or their days, and never overlap" {
+  with_server(() => {
+    expect add_job("north").certify("2027-01-31").status() == 201
+    _ = add_job("south")
+    for (contract, number, first_day) in [
+      (1, 2, "2027-01-31"),
+      (1, 2, "2027-02-02"),
+      (1, 3, "2027-02-01"),
+      (1, 0, "2027-01-01"),
+      (2, 1, "2027-01-02"),
+      (2, 2, "2027-02-01"),
+    ] {
+      expect breaks(
+        "certificate_follows_the_last",
+        certifying(contract, number, first_day, "2027-02-28"),
+      )
+    }
+
+    expect breaks("certificate_pkey", certifying(1, 1, "2027-01-01", "2027-02-28"))
+    expect breaks("certificate_check", certifying(1, 2, "2027-02-01", "2027-01-15"))
+    expect refusal(certifying(1, 2, "2027-02-01", "2027-02-01")) is none
+  })
+}

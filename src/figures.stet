@@ -1,9 +1,11 @@
 // What some stopped minutes are worth, or a change in that, which may be negative.
+import json { Json }
 import ./terms { Money }
 
 pub data StoppedMinutes { port: Int, contractor: Int, weather: Int, total: Int }
 
 pub data Figures { stopped_minutes: StoppedMinutes, waiting_pay: Money, extra_minutes: Int }
+pub Figures is Json
 
 pub fn Figures.minus(self, other: Figures) -> Figures {
   claim is_difference(result, self, other)

@@ -11,6 +11,7 @@ import server/http
 import ./access { Role }
 import ./accounts
 import ./amendments
+import ./certificates
 import ./contracts
 import ./database
 import ./decisions
@@ -28,6 +29,7 @@ fn add_routes(edit router: http.Router<Text>) {
   stoppages.add_routes(edit router)
   decisions.add_routes(edit router)
   statement.add_routes(edit router)
+  certificates.add_routes(edit router)
   router.health("/healthz", () => true)
 }
 

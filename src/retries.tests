@@ -5,7 +5,7 @@ import server/scenarios { Call, Reply, TestClient }
 import server/test_db
 import ./log_book { Status }
 import ./scenes { Job, add_job, add_person, admin, amendment_body, contract_body, season_body }
-import ./scenes { stoppage_body, terms_body, test_keys, with_server, with_token }
+import ./scenes { certificate_body, stoppage_body, terms_body, test_keys, with_server, with_token }
 
 with scenarios
 with Keys, keys.KeyChecks = test_keys()
@@ -37,6 +37,10 @@ fn amendment(job: Job) -> Call {
 
 fn season(job: Job) -> Call {
   keyed(admin(), "{job.path}/closed-seasons", season_body("2027-04-01", "2027-06-30"))
+}
+
+fn certificate(job: Job) -> Call {
+  keyed(job.engineer.client, "{job.path}/certificates", certificate_body("2027-01-31"))
 }
 
 fn count(path: Str) -> Int { admin().get(path).int_at("size") }
@@ -161,6 +165,7 @@ fn write_to(job: Job, method: Str, pattern: Str) -> Call {
     ("POST", "stoppages/:id/accept") => decision(job, ship, :accepted)
     ("POST", "stoppages/:id/dispute") => decision(job, ship, :disputed)
     ("POST", "stoppages/:id/withdraw") => decision(job, ship, :withdrawn)
+    ("POST", "certificates") => certificate(job)
     else => panic("there's no call for {method} {pattern}")
   }
 }
@@ -175,6 +180,7 @@ fn saved_rows() -> List<List<Text?>> {
     union all select ctid::text, closed_season::text from closed_season
     union all select ctid::text, stoppage::text from stoppage
     union all select ctid::text, decision::text from decision
+    union all select ctid::text, certificate::text from certificate
     order by 2, 1
     """)
 }

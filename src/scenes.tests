@@ -158,3 +158,9 @@ pub fn Job.close(self, first_day: Str, last_day: Str, name: Str = "Salmon run") 
   added = admin().post("{@path}/closed-seasons", season_body(first_day, last_day, name))
   "{@path}/closed-seasons/{added.int_at("id")}"
 }
+
+pub fn certificate_body(through: Str) -> Text { json.object().put("through", through).finish() }
+
+pub fn Job.certify(self, through: Str) -> Reply {
+  @engineer.client.post("{@path}/certificates", certificate_body(through))
+}

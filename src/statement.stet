@@ -30,10 +30,14 @@ fn show_statement(reader: Reader, request: http.Request) -> http.Response {
 
 fn load(reader: Reader, edit tx: Tx) -> (Contract, Record) {
   contract = contracts.load(reader, edit tx)
+  (contract, load_record(reader, edit tx, contract))
+}
+
+pub fn load_record(reader: Reader, edit tx: Tx, contract: Contract) -> Record {
   local = contract.calendar()
   schedule = dated.schedule_of(amendments.load_all(reader, edit tx), local)
   closed = dated.closed_spans(seasons.load_all(reader, edit tx), local)
-  (contract, Record { entries: stoppages.load_entries(reader, edit tx), schedule, closed })
+  Record { entries: stoppages.load_entries(reader, edit tx), schedule, closed }
 }
 
 data Statement is Json {
@@ -93,7 +97,7 @@ fn Statement.of(contract: Contract, record: Record) -> Statement {
 }
 
 // `completion_date` is the port's day that has the last minute before `deadline`.
-data AwardView {
+pub data AwardView {
   stopped_minutes: StoppedMinutes,
   waiting_pay: Money,
   extra_minutes: Int,
@@ -101,7 +105,7 @@ data AwardView {
   completion_date: Date,
 }
 
-fn AwardView.of(earned: Award, local: Calendar) -> AwardView {
+pub fn AwardView.of(earned: Award, local: Calendar) -> AwardView {
   claim shows_award(result, earned)
 
   AwardView {
@@ -143,16 +147,16 @@ fn LineView.of(line: Line) -> LineView {
   }
 }
 
-data SetAsideView { stoppages: List<EntryView>, if_accepted: AwardView }
+pub data SetAsideView { stoppages: List<EntryView>, if_accepted: AwardView }
 
-fn SetAsideView.of(set_aside: SetAside, local: Calendar) -> SetAsideView {
+pub fn SetAsideView.of(set_aside: SetAside, local: Calendar) -> SetAsideView {
   SetAsideView {
     stoppages: set_aside.entries.map(EntryView.of),
     if_accepted: AwardView.of(set_aside.if_accepted, local),
   }
 }
 
-data EntryView {
+pub data EntryView {
   id: Int,
   kind: Kind,
   cause: Cause,

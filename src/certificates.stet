@@ -1,0 +1,174 @@
+// Engineers certify what a contract's days have earned. A certificate is never changed, so a late
+// change to its days reaches the next one as a correction.
+import error
+import format { Flat }
+import json { AsText, Json }
+import sql { Row }
+import server/db { Tx }
+import server/http { Noted }
+import server/verbs { Verbs }
+import ./access { Engineer, Reader }
+import ./calendar { Day, day_after, minute_at }
+import ./contracts { Contract }
+import ./figures { Figures }
+import ./statement { AwardView, SetAsideView }
+import ./terms { Money }
+import ./timeline { Record }
+import ./valuation { Earlier, value }
+
+pub fn add_routes(edit router: http.Router<Text>) {
+  // A certificate can be too large to be kept with its idempotency key, so a repeat reads it again.
+  router.change_then("POST /contracts/:contract/certificates", issue, show_issued)
+  router.query("GET /contracts/:contract/certificates/:number", show_certificate)
+}
+
+const max_certificates = 1000
+
+// ## Issuing
+
+data Wanted is Json { through: Day }
+
+fn issue(engineer: Engineer, edit tx: Tx, wanted: Wanted) -> Noted<db.NoNote, Int> {
+  (reader, now) = (engineer.reader, Clock.now())
+  (draft, billed) = load_basis(reader, edit tx, wanted.through, now).draft()
+  document =
+    json.encode(Certificate { draft: Flat(draft), issued_by: reader.account, issued_at: now })
+  tx.execute("""
+    insert into {access.certificates_to_issue(engineer)}
+      (contract_id, number, first_day, last_day, net, billed, document)
+    values ({reader.contract}, {draft.number}, {draft.from}, {draft.through},
+      {AsText(draft.net)}, {AsText(billed)}, {document})
+    """)
+  Noted { note: (), reply: draft.number }
+}
+
+// For each certificate so far, in order, its period as issued plus every correction to it. This is
+// saved with each new one, so that the next needn't read them all.
+data Billed { periods: List<Figures> }
+Billed is Json { is_saved = true }
+
+// All that the next certificate is worked out from.
+data Basis {
+  contract: Contract,
+  record: Record,
+  issued: List<Summary>,
+  billed: Billed,
+  through: Day,
+}
+
+// Fails if no certificate can be issued through that day.
+fn load_basis(reader: Reader, edit tx: Tx, through: Day, now: Moment) -> Basis {
+  contract = contracts.load(reader, edit tx)
+  issued = load_summaries(reader, edit tx)
+  check_is_next(contract, issued, through, now)
+
+  latest = tx.one<AsText<Billed>>(
+    "select billed from {access.certificates(reader)} order by number desc limit 1"
+  )
+  billed = latest?.value else Billed { periods: [] }
+  Basis {
+    contract,
+    record: statement.load_record(reader, edit tx, contract),
+    issued,
+    billed,
+    through,
+  }
+}
+
+fn check_is_next(contract: Contract, issued: [Summary], through: Day, now: Moment) {
+  error.check(
+    through >= contract.starts_on,
+    "through is before the contract's first day",
+    code: "before_contract",
+  )
+  error.check(
+    contract.calendar().minute_after(through) <= minute_at(now),
+    "through hasn't yet ended at the port",
+    code: "in_the_future",
+  )
+
+  if issued.last() is some(last) and through <= last.through {
+    fail error.conflict("that day has already been certified", code: "already_certified")
+  }
+
+  if issued.size >= max_certificates {
+    fail error.conflict("the contract has no room for more certificates", code: "over_quota")
+  }
+}
+
+// ## What a certificate says
+
+data Certificate is Json { draft: Flat<Draft>, issued_by: Int, issued_at: Moment }
+
+data Draft is Json {
+  number: Int,
+  from: Day,
+  through: Day,
+  to_date: AwardView,
+  period: Figures,
+  corrections: List<CorrectionView>,
+  rounding: Money,
+  net: Figures,
+  disputed: SetAsideView,
+  pending: SetAsideView,
+}
+
+data CorrectionView { number: Int, change: Flat<Figures> }
+
+// Also returns what will have been billed once the draft is issued.
+fn Basis.draft(self) -> (Draft, Billed) {
+  local = @contract.calendar()
+  earlier = List.filled_by(@issued.size, at => Earlier {
+    until: local.minute_after(@issued[at].through),
+    net: @issued[at].net.value,
+    billed: @billed.periods[at],
+  })
+
+  valued =
+    value(@record, local.minute_after(@contract.due_on), earlier, local.minute_after(@through))
+  draft = Draft {
+    number: @issued.size + 1,
+    from: if @issued.last() is some(last) { day_after(last.through) } else { @contract.starts_on },
+    through: @through,
+    to_date: AwardView.of(valued.to_date.award, local),
+    period: valued.period,
+    corrections: valued.corrections.map(it => CorrectionView {
+      number: it.number,
+      change: Flat(it.change),
+    }),
+    rounding: valued.rounding,
+    net: valued.net,
+    disputed: SetAsideView.of(valued.to_date.disputed, local),
+    pending: SetAsideView.of(valued.to_date.pending, local),
+  }
+
+  (draft, Billed { periods: valued.worth })
+}
+
+// ## Reading those that were issued
+
+fn show_issued(engineer: Engineer, edit tx: Tx, number: Int) -> http.Response? {
+  http.json(201, try load_document(engineer.reader, edit tx, number))
+}
+
+fn show_certificate(reader: Reader, edit tx: Tx, number: Int) -> http.Response {
+  http.json(200, error.found(load_document(reader, edit tx, number)))
+}
+
+// It's kept as the JSON that was first sent, so no later build can word it differently.
+fn load_document(reader: Reader, edit tx: Tx, number: Int) -> Text? {
+  tx.one<Text>("select document from {access.certificates(reader)} where number = {number}")
+}
+
+data Summary is Json { number: Int, from: Day, through: Day, net: AsText<Figures> }
+
+Summary is Row {
+  from as "first_day"
+  through as "last_day"
+}
+
+fn load_summaries(reader: Reader, edit tx: Tx) -> List<Summary> {
+  tx.all<Summary>(
+    "select number, first_day, last_day, net from {access.certificates(reader)} order by number"
+  )
+}

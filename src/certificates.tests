@@ -1,0 +1,175 @@
+// The contracts here start on 2026-01-01, so that their months have ended by the scenes' clock.
+import keys
+import server/scenarios { Reply }
+import ./scenes {
+  Job, add_job, add_job_from, admin, contract_body, terms_body, test_keys, with_server,
+}
+
+with scenarios
+with Keys, keys.KeyChecks = test_keys()
+
+fn add_job_of_2026(time_zone: Str = "UTC", port_pay: Str = "1200") -> Job {
+  add_job_from(
+    contract_body("north", time_zone, terms_body(port_pay: port_pay)).replace("2027", "2026")
+  )
+}
+
+// Returns the new stoppage's path.
+fn log(job: Job, kind: Str, starts_at: Str, ends_at: Str) -> Text {
+  body = json.object().put("kind", kind).put("starts_at", starts_at).put("ends_at", ends_at)
+  logged = job.captain.client.post("{job.path}/stoppages", body.finish())
+  "{job.path}/stoppages/{logged.int_at("id")}"
+}
+
+fn read(job: Job, path: Str) -> Reply { job.captain.client.get("{job.path}/{path}") }
+
+fn issued(job: Job, through: Str) -> Reply {
+  reply = job.certify(through)
+  expect reply.status() == 201
+  reply
+}
+
+fn heading(certificate: Reply) -> Text {
+  "{certificate.int_at("number")}: {certificate.text_at("from")} to {certificate.text_at("through")}"
+}
+
+// The JSON fields for these figures. Each of the port's minutes earns one of extra time.
+fn fields(port: Int, pay: Str, contractor: Int = 0) -> Text {
+  `"stopped_minutes":{`
+    + "\"port\":{port},\"contractor\":{contractor},\"weather\":0,\"total\":{port + contractor}},"
+    + "\"waiting_pay\":{pay},\"extra_minutes\":{port}"
+}
+
+fn worth(port: Int, pay: Str, contractor: Int = 0) -> Text { "\{{fields(port, pay, contractor)}}" }
+
+fn correction(number: Int, change: Str) -> Text { "\{\"number\":{number},{change}}" }
+
+fn award(earned: Str, day: Str, time: Str) -> Text {
+  "\{{earned},\"deadline\":\"{day}T{time}:00Z\",\"completion_date\":\"{day}\"}"
+}
+
+test "late changes to certified months are carried forward as corrections" {
+  with_server(() => {
+    job = add_job_of_2026()
+    salmon = job.close("2026-04-01", "2026-06-30")
+    _ = job.accept(log(job, "passing_ship", "2026-01-10T08:00:00Z", "2026-01-10T12:00:00Z"))
+    doubtful = log(job, "passing_ship", "2026-01-20T08:00:00Z", "2026-01-20T09:00:00Z")
+    _ = job.dispute(doubtful)
+    _ = job.accept(log(job, "passing_ship", "2026-01-31T23:00:00Z", "2026-02-01T02:00:00Z"))
+
+    january = issued(job, "2026-01-31")
+    expect heading(january) == "1: 2026-01-01 to 2026-01-31"
+    expect january.int_at("issued_by") == job.engineer.id
+    expect january.text_at("issued_at").starts_with("2027-03-01T09:00:")
+    expect january.json_at("period") == worth(300, "6000.00")
+    expect january.json_at("corrections") == "[]" and january.json_at("rounding") == "0.00"
+    expect january.json_at("net") == worth(300, "6000.00")
+    expect january.json_at("to_date") == award(fields(300, "6000.00"), "2026-07-01", "05:00")
+    expect january.int_at("disputed.stoppages.size") == 1
+    expect january.text_at("disputed.stoppages.0.starts_at") == "2026-01-20T08:00:00Z"
+    expect january.json_at("disputed.if_accepted.waiting_pay") == "7200.00"
+
+    // The breakdown stops two hours' pay while it's still pending.
+    _ = job.accept(doubtful)
+    breakdown = log(job, "breakdown", "2026-01-10T09:00:00Z", "2026-01-10T11:00:00Z")
+    february = issued(job, "2026-02-28")
+    expect heading(february) == "2: 2026-02-01 to 2026-02-28"
+    expect february.json_at("period") == worth(120, "2400.00")
+    expect february.json_at("corrections")
+      == `[{"number":1,"stopped_minutes":{"port":60,"contractor":0,"weather":0,"total":60},`
+        + `"waiting_pay":-1200.00,"extra_minutes":60}]`
+    expect february.json_at("net") == worth(180, "1200.00")
+    expect february.json_at("to_date") == award(fields(480, "7200.00"), "2026-07-01", "08:00")
+    expect february.int_at("pending.stoppages.size") == 1
+    expect february.text_at("pending.stoppages.0.kind") == "breakdown"
+    expect read(job, "certificates/1").body == january.body
+
+    _ = job.accept(breakdown)
+    _ = job.amend("2026-02-01", terms_body(port_pay: "600"))
+    march = issued(job, "2026-03-31")
+    expect march.json_at("period") == worth(0, "0.00") and march.int_at("corrections.size") == 2
+    expect march.json_at("corrections.0") == correction(1, fields(-120, "0.00", contractor: 120))
+    expect march.json_at("corrections.1") == correction(2, fields(0, "-1200.00"))
+    expect march.json_at("net") == worth(-120, "-1200.00", contractor: 120)
+    expect march.json_at("to_date") == award(fields(360, "6000.00", 120), "2026-07-01", "06:00")
+
+    _ = admin().post("{salmon}/cancel", "")
+    april = issued(job, "2026-04-30")
+    expect april.json_at("corrections") == "[]" and april.json_at("net") == worth(0, "0.00")
+    expect april.text_at("to_date.deadline") == "2026-04-01T06:00:00Z"
+    expect read(job, "certificates/3").body == march.body
+    expect read(job, "certificates/5").status() == 404
+  })
+}
+
+test "a stoppage is divided at the port's midnight, and the odd cent is shown as rounding" {
+  with_server(() => {
+    _ = issued(add_job_of_2026(), "2026-06-30")
+    job = add_job_of_2026("America/Los_Angeles", "1000")
+    _ = job.accept(
+      log(job, "passing_ship", "2026-03-31T23:59:00-07:00", "2026-04-01T00:01:00-07:00")
+    )
+    march = issued(job, "2026-03-31")
+    expect march.int_at("number") == 1 and march.json_at("net") == worth(1, "16.67")
+
+    april = issued(job, "2026-04-30")
+    expect april.json_at("period") == worth(1, "16.67") and april.json_at("corrections") == "[]"
+    expect april.json_at("rounding") == "-0.01" and april.json_at("net") == worth(1, "16.66")
+    expect april.json_at("to_date.waiting_pay") == "33.33"
+  })
+}
+
+test "only the contract's engineers issue certificates, and only its readers see them" {
+  with_server(() => {
+    (job, other) = (add_job_of_2026(), add_job("south"))
+    _ = issued(job, "2026-04-30")
+    for (client, status) in [
+      (job.captain.client, 403),
+      (admin(), 403),
+      (other.engineer.client, 404),
+    ] {
+      expect client.post("{job.path}/certificates", `{"through":"2026-05-31"}`).status() == status
+    }
+
+    for path in ["certificates/1"] {
+      expect other.engineer.client.get("{job.path}/{path}").status() == 404
+      for client in [job.captain.client, job.engineer.client, admin()] {
+        expect client.get("{job.path}/{path}").status() == 200
+      }
+    }
+
+    expect read(job, "certificates/2").status() == 404
+    expect read(other, "certificates/1").status() == 404
+  })
+}
+
+fn expect_refusal(job: Job, through: Str, status: Int) {
+  expect job.certify(through).status() == status
+}
+
+test "a day that can't be certified gets 400, and one that has been gets 409" {
+  with_server(() => {
+    job = add_job_of_2026()
+    _ = issued(job, "2026-04-30")
+    for through in ["2026-04-30", "2026-03-15", "2026-01-01"] { expect_refusal(job, through, 409) }
+    for through in [
+      "2025-12-31", "2026-02-30", "2027-03-01", "2999-12-31", "9999-12-31", "May", "",
+    ] {
+      expect_refusal(job, through, 400)
+    }
+
+    expect job.engineer.client.post("{job.path}/certificates", `{}`).status() == 400
+    expect heading(issued(job, "2026-05-01")) == "2: 2026-05-01 to 2026-05-01"
+  })
+}
+
+// The scene begins at 23:00 on February 28 in Honolulu.
+test "a day can be certified from the minute that it ends at the port" {
+  with_server(() => {
+    job = add_job_of_2026("Pacific/Honolulu")
+    scenarios.move_clock(59m)
+    expect_refusal(job, "2027-02-28", 400)
+    scenarios.move_clock(1m)
+    _ = issued(job, "2027-02-28")
+  })
+}
