@@ -4,8 +4,9 @@ import error
 import format { Flat }
 import json { AsText, Json }
 import sql { Row }
-import server/db { Tx }
+import server/db { Page, Tx }
 import server/http { Noted }
+import server/owned
 import server/verbs { Verbs }
 import ./access { Engineer, Reader }
 import ./calendar { Day, day_after, minute_at }
@@ -19,6 +20,8 @@ import ./valuation { Earlier, value }
 pub fn add_routes(edit router: http.Router<Text>) {
   // A certificate can be too large to be kept with its idempotency key, so a repeat reads it again.
   router.change_then("POST /contracts/:contract/certificates", issue, show_issued)
+  router.read("GET /contracts/:contract/draft-certificate", show_draft)
+  router.query("GET /contracts/:contract/certificates", list_certificates)
   router.query("GET /contracts/:contract/certificates/:number", show_certificate)
 }
 
@@ -26,11 +29,11 @@ const max_certificates = 1000
 
 // ## Issuing
 
-data Wanted is Json { through: Day }
+data NewCertificate is Json { through: Day }
 
-fn issue(engineer: Engineer, edit tx: Tx, wanted: Wanted) -> Noted<db.NoNote, Int> {
+fn issue(engineer: Engineer, edit tx: Tx, new: NewCertificate) -> Noted<db.NoNote, Int> {
   (reader, now) = (engineer.reader, Clock.now())
-  (draft, billed) = load_basis(reader, edit tx, wanted.through, now).draft()
+  (draft, billed) = load_basis(reader, edit tx, new.through, now).draft()
   document =
     json.encode(Certificate { draft: Flat(draft), issued_by: reader.account, issued_at: now })
   tx.execute("""
@@ -40,6 +43,13 @@ fn issue(engineer: Engineer, edit tx: Tx, wanted: Wanted) -> Noted<db.NoNote, In
       {AsText(draft.net)}, {AsText(billed)}, {document})
     """)
   Noted { note: (), reply: draft.number }
+}
+
+data WantedDraft is http.Query { through: Day }
+
+fn show_draft(reader: Reader, request: http.Request, wanted: WantedDraft) -> http.Response {
+  basis = db.snapshot(tx => load_basis(reader, edit tx, wanted.through, Clock.now()))
+  http.json(200, request.compute(() => json.encode(basis.draft().0)))
 }
 
 // For each certificate so far, in order, its period as issued plus every correction to it. This is
@@ -160,15 +170,22 @@ fn load_document(reader: Reader, edit tx: Tx, number: Int) -> Text? {
   tx.one<Text>("select document from {access.certificates(reader)} where number = {number}")
 }
 
-data Summary is Json { number: Int, from: Day, through: Day, net: AsText<Figures> }
+data Summary { contract_id: Int = 0, number: Int, from: Day, through: Day, net: AsText<Figures> }
+Summary is Json { skip contract_id }
 
 Summary is Row {
   from as "first_day"
   through as "last_day"
 }
 
+// Every contract has the same numbers, so a cursor needs the contract too to name one row.
+fn list_certificates(reader: Reader, edit tx: Tx, paging: owned.Wanted<100>) -> Page<Summary> {
+  tx.page<Summary>(access.certificates(reader), "contract_id, number", paging.page())
+}
+
 fn load_summaries(reader: Reader, edit tx: Tx) -> List<Summary> {
-  tx.all<Summary>(
-    "select number, first_day, last_day, net from {access.certificates(reader)} order by number"
-  )
+  tx.all<Summary>("""
+    select contract_id, number, first_day, last_day, net from {access.certificates(reader)}
+    order by number
+    """)
 }

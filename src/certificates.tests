@@ -57,7 +57,11 @@ test "late changes to certified months are carried forward as corrections" {
     _ = job.dispute(doubtful)
     _ = job.accept(log(job, "passing_ship", "2026-01-31T23:00:00Z", "2026-02-01T02:00:00Z"))
 
+    draft = read(job, "draft-certificate?through=2026-01-31")
+    expect not draft.contains("issued_") and read(job, "certificates").json_at("items") == "[]"
+
     january = issued(job, "2026-01-31")
+    expect january.body.starts_with(draft.body.trim_suffix("}") + `,"issued_by":`)
     expect heading(january) == "1: 2026-01-01 to 2026-01-31"
     expect january.int_at("issued_by") == job.engineer.id
     expect january.text_at("issued_at").starts_with("2027-03-01T09:00:")
@@ -99,6 +103,13 @@ test "late changes to certified months are carried forward as corrections" {
     expect april.text_at("to_date.deadline") == "2026-04-01T06:00:00Z"
     expect read(job, "certificates/3").body == march.body
     expect read(job, "certificates/5").status() == 404
+
+    listed = read(job, "certificates")
+    expect listed.int_at("items.size") == 4
+    for at, pay in ["6000.00", "1200.00", "-1200.00", "0.00"] {
+      expect listed.int_at("items.{at}.number") == at + 1
+      expect listed.json_at("items.{at}.net.waiting_pay") == pay
+    }
   })
 }
 
@@ -131,7 +142,7 @@ test "only the contract's engineers issue certificates, and only its readers see
       expect client.post("{job.path}/certificates", `{"through":"2026-05-31"}`).status() == status
     }
 
-    for path in ["certificates/1"] {
+    for path in ["certificates", "certificates/1", "draft-certificate?through=2026-05-31"] {
       expect other.engineer.client.get("{job.path}/{path}").status() == 404
       for client in [job.captain.client, job.engineer.client, admin()] {
         expect client.get("{job.path}/{path}").status() == 200
@@ -144,7 +155,8 @@ test "only the contract's engineers issue certificates, and only its readers see
 }
 
 fn expect_refusal(job: Job, through: Str, status: Int) {
-  expect job.certify(through).status() == status
+  (drafted, refused) = (read(job, "draft-certificate?through={through}"), job.certify(through))
+  expect drafted.status() == status and refused.status() == status
 }
 
 test "a day that can't be certified gets 400, and one that has been gets 409" {
@@ -159,6 +171,7 @@ test "a day that can't be certified gets 400, and one that has been gets 409" {
     }
 
     expect job.engineer.client.post("{job.path}/certificates", `{}`).status() == 400
+    expect read(job, "draft-certificate").status() == 400
     expect heading(issued(job, "2026-05-01")) == "2: 2026-05-01 to 2026-05-01"
   })
 }
@@ -171,5 +184,16 @@ test "a day can be certified from the minute that it ends at the port" {
     expect_refusal(job, "2027-02-28", 400)
     scenarios.move_clock(1m)
     _ = issued(job, "2027-02-28")
+  })
+}
+
+test "certificates are listed in order, a page at a time" {
+  with_server(() => {
+    job = add_job_of_2026()
+    for through in ["2026-01-01", "2026-01-31", "2026-02-28"] { _ = issued(job, through) }
+    first = read(job, "certificates?limit=2")
+    expect first.int_at("items.size") == 2 and first.int_at("items.1.number") == 2
+    expect read(job, "certificates?limit=2&after={first.text_at("next")}").json_at("items")
+      == `[{"number":3,"from":"2026-02-01","through":"2026-02-28","net":` + worth(0, "0.00") + "}]"
   })
 }
