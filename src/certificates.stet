@@ -189,3 +189,7 @@ fn load_summaries(reader: Reader, edit tx: Tx) -> List<Summary> {
     order by number
     """)
 }
+
+pub fn load_nets(reader: Reader, edit tx: Tx) -> List<Figures> {
+  load_summaries(reader, edit tx).map(summary => summary.net.value)
+}

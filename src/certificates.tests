@@ -73,6 +73,11 @@ test "late changes to certified months are carried forward as corrections" {
     expect january.text_at("disputed.stoppages.0.starts_at") == "2026-01-20T08:00:00Z"
     expect january.json_at("disputed.if_accepted.waiting_pay") == "7200.00"
 
+    shown = read(job, "statement")
+    expect shown.json_at("award.waiting_pay") == "8400.00"
+    expect shown.json_at("certified") == worth(300, "6000.00")
+    expect shown.json_at("uncertified") == worth(120, "2400.00")
+
     // The breakdown stops two hours' pay while it's still pending.
     _ = job.accept(doubtful)
     breakdown = log(job, "breakdown", "2026-01-10T09:00:00Z", "2026-01-10T11:00:00Z")
@@ -96,6 +101,7 @@ test "late changes to certified months are carried forward as corrections" {
     expect march.json_at("corrections.1") == correction(2, fields(0, "-1200.00"))
     expect march.json_at("net") == worth(-120, "-1200.00", contractor: 120)
     expect march.json_at("to_date") == award(fields(360, "6000.00", 120), "2026-07-01", "06:00")
+    expect read(job, "statement").json_at("uncertified") == worth(0, "0.00")
 
     _ = admin().post("{salmon}/cancel", "")
     april = issued(job, "2026-04-30")

@@ -8,9 +8,10 @@ import ./access { Reader }
 import ./amendments
 import ./award { Award, SetAside, assigned_to, length, settle }
 import ./calendar { Calendar, instant }
+import ./certificates
 import ./contracts { Contract }
 import ./dated
-import ./figures { StoppedMinutes }
+import ./figures { Figures, StoppedMinutes, is_difference, is_total }
 import ./log_book { Entry, Kind }
 import ./minutes { end_of_time }
 import ./seasons
@@ -24,13 +25,13 @@ pub fn add_routes(edit router: http.Router<Text>) {
 
 // A large contract takes a while, so the work is done after the database has been let go.
 fn show_statement(reader: Reader, request: http.Request) -> http.Response {
-  (contract, record) = db.snapshot(tx => load(reader, edit tx))
-  http.json(200, request.compute(() => json.encode(Statement.of(contract, record))))
+  (contract, record, nets) = db.snapshot(tx => load(reader, edit tx))
+  http.json(200, request.compute(() => json.encode(Statement.of(contract, record, nets))))
 }
 
-fn load(reader: Reader, edit tx: Tx) -> (Contract, Record) {
+fn load(reader: Reader, edit tx: Tx) -> (Contract, Record, List<Figures>) {
   contract = contracts.load(reader, edit tx)
-  (contract, load_record(reader, edit tx, contract))
+  (contract, load_record(reader, edit tx, contract), certificates.load_nets(reader, edit tx))
 }
 
 pub fn load_record(reader: Reader, edit tx: Tx, contract: Contract) -> Record {
@@ -43,12 +44,15 @@ pub fn load_record(reader: Reader, edit tx: Tx, contract: Contract) -> Record {
 data Statement is Json {
   contract: Contract,
   award: AwardView,
+  certified: Figures,
+  uncertified: Figures,
   lines: List<LineView>,
   disputed: SetAsideView,
   pending: SetAsideView,
 }
 
-fn Statement.of(contract: Contract, record: Record) -> Statement {
+// `nets` has what each certificate awarded.
+fn Statement.of(contract: Contract, record: Record, nets: [Figures]) -> Statement {
   // It shows what was settled, with the work first due at the end of `due_on`.
   claim if settle(
     record,
@@ -56,6 +60,8 @@ fn Statement.of(contract: Contract, record: Record) -> Statement {
     end_of_time,
   ) returns settled {
     shows_award(result.award, settled.award)
+      and is_total(result.certified, nets)
+      and is_difference(result.uncertified, settled.award.figures, result.certified)
       and shows_award(result.disputed.if_accepted, settled.disputed.if_accepted)
       and shows_award(result.pending.if_accepted, settled.pending.if_accepted)
       and shows_entries(result.disputed.stoppages, settled.disputed.entries)
@@ -87,9 +93,12 @@ fn Statement.of(contract: Contract, record: Record) -> Statement {
   settled = settle(record, local.minute_after(contract.due_on), end_of_time)
   lines = settled.lines.map(LineView.of)
   proof same_sums(lines, settled.lines)
+  certified = Figures.total(nets)
   Statement {
     contract,
     award: AwardView.of(settled.award, local),
+    certified,
+    uncertified: settled.award.figures.minus(certified),
     lines,
     disputed: SetAsideView.of(settled.disputed, local),
     pending: SetAsideView.of(settled.pending, local),

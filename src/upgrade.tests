@@ -67,3 +67,23 @@ test "a token that was once issued for account 1 stops working, and no other doe
     }
   })
 }
+
+test "a contract from before certificates has nothing certified, and its first outlasts a restart" {
+  with_old_database(() => {
+    bo = with_token("bo", "token of Bo")
+    shown = bo.get("/contracts/1/statement")
+    expect shown.json_at("certified")
+      == `{"stopped_minutes":{"port":0,"contractor":0,"weather":0,"total":0},`
+        + `"waiting_pay":0.00,"extra_minutes":0}`
+    expect shown.json_at("uncertified")
+      == `{"stopped_minutes":{"port":240,"contractor":0,"weather":0,"total":240},`
+        + `"waiting_pay":4800.00,"extra_minutes":240}`
+
+    first = bo.post("/contracts/1/certificates", `{"through":"2027-01-31"}`)
+    expect first.int_at("number") == 1 and first.json_at("net") == shown.json_at("uncertified")
+
+    scenarios.kill()
+    scenarios.start([])
+    expect bo.get("/contracts/1/certificates/1").body == first.body
+  })
+}
