@@ -1,8 +1,9 @@
 // The contracts here start on 2026-01-01, so that their months have ended by the scenes' clock.
 import keys
+import tasks
 import server/scenarios { Reply }
 import ./scenes {
-  Job, add_job, add_job_from, admin, contract_body, terms_body, test_keys, with_server,
+  Job, add_job, add_job_from, add_person, admin, contract_body, terms_body, test_keys, with_server,
 }
 
 with scenarios
@@ -201,5 +202,45 @@ test "certificates are listed in order, a page at a time" {
     expect first.int_at("items.size") == 2 and first.int_at("items.1.number") == 2
     expect read(job, "certificates?limit=2&after={first.text_at("next")}").json_at("items")
       == `[{"number":3,"from":"2026-02-01","through":"2026-02-28","net":` + worth(0, "0.00") + "}]"
+  })
+}
+
+// Returns the same contract for each of its two engineers. Its one stoppage is on May 10.
+fn with_two_engineers() -> List<Job> {
+  (job, second) = (add_job_of_2026(), add_person("second"))
+  expect job.seat(second, "engineer").status() == 204
+  _ = job.accept(log(job, "passing_ship", "2026-05-10T08:00:00Z", "2026-05-10T09:00:00Z"))
+  [Job { ..job, engineer: second }, job]
+}
+
+test "when two engineers issue the same month at once, one of them gets 409" {
+  with_server(() => {
+    jobs = with_two_engineers()
+    for day in ["01-31", "02-28", "03-31", "04-30"] { _ = issued(jobs[0], "2026-{day}") }
+    replies = simulate(only: [], () => tasks.map(jobs, job => job.certify("2026-05-31")))
+      .sorted_by(reply => reply.status())
+    expect replies.map(reply => reply.status()) == [201, 409] and replies[0].int_at("number") == 5
+    expect read(jobs[0], "certificates/5").body == replies[0].body
+
+    keyed = jobs[0].engineer.client.with_header("idempotency-key", "june")
+    june = keyed.new_request("POST", "{jobs[0].path}/certificates", `{"through":"2026-06-30"}`)
+    (first, again) = (june.send(), june.send())
+    expect first.int_at("number") == 6 and again.status() == 201 and again.body == first.body
+    expect read(jobs[0], "certificates").int_at("items.size") == 6
+  })
+}
+
+test "when two engineers issue through different days at once, each day is paid once" {
+  with_server(() => {
+    (jobs, days) = (with_two_engineers(), ["2026-05-31", "2026-06-30"])
+    replies = simulate(only: [], () => tasks.map_index(2, at => jobs[at].certify(days[at])))
+    if replies[0].status() == 201 {
+      expect heading(replies[0]) == "1: 2026-01-01 to 2026-05-31"
+      expect heading(replies[1]) == "2: 2026-06-01 to 2026-06-30"
+    } else {
+      expect replies[0].status() == 409 and heading(replies[1]) == "1: 2026-01-01 to 2026-06-30"
+    }
+
+    expect read(jobs[0], "statement").json_at("certified") == worth(60, "1200.00")
   })
 }

@@ -81,6 +81,15 @@ test "a contract is saved once, with its terms, even if a reply is lost" {
   })
 }
 
+test "a certificate is issued once, even if a reply is lost" {
+  with_server(() => {
+    job = add_job()
+    again = retried(certificate(job))
+    expect again.status() == 201 and again.body == admin().get("{job.path}/certificates/1").body
+    expect admin().get("{job.path}/certificates").int_at("items.size") == 1
+  })
+}
+
 test "a retry that overtakes its first try is saved once" {
   with_server(() => {
     job = add_job()
@@ -144,6 +153,21 @@ test "someone who has left isn't sent the stoppage again by retrying" {
     again = acceptance.send()
     expect again.status() == 409 and again.text_at("code") == "already_done"
     expect not again.contains("passing_ship")
+  })
+}
+
+test "a late retry gets the certificate as it was issued, unless its sender has left" {
+  with_server(() => {
+    job = add_job()
+    first = certificate(job).send()
+    _ = job.log_as("passing_ship", :accepted)
+    expect job.certify("2027-02-28").status() == 201
+    expect first.status() == 201 and certificate(job).send().body == first.body
+
+    expect admin().delete("{job.path}/seats/{job.engineer.id}").status() == 204
+    again = certificate(job).send()
+    expect again.status() == 409 and again.text_at("code") == "already_done"
+    expect not again.contains("waiting_pay")
   })
 }
 
