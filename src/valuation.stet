@@ -1,7 +1,8 @@
 // Works out the figures of a contract's next certificate, from the record as it now stands.
 import ./award { Settlement, figures_of, settle }
-import ./figures { Figures }
+import ./figures { Figures, is_total }
 import ./minutes { Minute }
+import ./owed { is_worth }
 import ./terms { Money }
 import ./timeline { Line, Record, cut }
 
@@ -24,6 +25,12 @@ pub data Valuation {
 
 // `earlier` has all of the contract's certificates in order, and the new one's days end at `until`.
 pub fn value(record: Record, due: Minute, earlier: [Earlier], until: Minute) -> Valuation {
+  claim result.to_date == settle(record, due, until)
+
+  // Nothing is paid twice or lost, whatever the earlier certificates covered or awarded.
+  claim is_worth(result.to_date.award.figures, record, [:accepted], 0, until)
+  claim is_total(result.to_date.award.figures, earlier.map(it => it.net) + [result.net])
+
   to_date = settle(record, due, until)
   worth = divide(to_date.lines, earlier.map(it => it.until) + [until])
   period = worth[earlier.size]
