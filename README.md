@@ -1,6 +1,6 @@
 # Who Pays for Dredging Delays
 
-An HTTP service on Postgres for dredging contracts. Captains log stoppages, and the port's engineer accepts or disputes them. The service assigns each stopped minute to the port, the contractor or the weather, and returns a statement with the waiting pay and a deadline that skips closed seasons. NOTES.md has the rules, including those on which SPEC.md is silent.
+An HTTP service on Postgres for dredging contracts. Captains log stoppages, and the port's engineer accepts or disputes them. The service assigns each stopped minute to the port, the contractor or the weather, and returns a statement with the waiting pay and a deadline that skips closed seasons. Engineers issue numbered payment certificates, which never change. NOTES.md has the rules, including those on which SPEC.md is silent.
 
 ## Running it
 
@@ -58,6 +58,27 @@ The statement's `award` is then:
  "deadline": "2026-07-01T10:30:00Z", "completion_date": "2026-07-01"}
 ```
 
+The engineer certifies January, whose `net` has those 4,200.00. Then another half hour of breakdown comes to light, before February is certified:
+
+```sh
+call $engineer POST $job/certificates '{"through": "2026-01-31"}'
+winch=$(call $captain POST $job/stoppages '{"kind": "breakdown", "note": "Winch",
+  "starts_at": "2026-01-10T11:00:00-08:00", "ends_at": "2026-01-10T11:30:00-08:00"}' | jq .id)
+call $engineer POST $job/stoppages/$winch/accept
+call $engineer POST $job/certificates '{"through": "2026-02-28"}' | jq '{number, corrections, net}'
+```
+
+Certificate 1 stays as it was. February had no stoppages, so certificate 2 just takes back what that half hour earned:
+
+```json
+{"number": 2,
+ "corrections": [{"number": 1,
+   "stopped_minutes": {"port": -30, "contractor": 30, "weather": 0, "total": 0},
+   "waiting_pay": -600.00, "extra_minutes": -30}],
+ "net": {"stopped_minutes": {"port": -30, "contractor": 30, "weather": 0, "total": 0},
+   "waiting_pay": -600.00, "extra_minutes": -30}}
+```
+
 ## Routes
 
 Send `Authorization: Bearer TOKEN`. `ADMIN_TOKEN` signs in as account 1, which is staff, and nothing else does. Below, `…` is `/contracts/:id`. Its `GET` routes are open to staff and to anyone with a seat on that contract, and others get 404.
@@ -76,8 +97,10 @@ Send `Authorization: Bearer TOKEN`. `ADMIN_TOKEN` signs in as account 1, which i
 | `POST …/stoppages/:id/accept` | engineer | None |
 | `POST …/stoppages/:id/dispute` | engineer | `reason` |
 | `POST …/stoppages/:id/withdraw` | engineer for a breakdown, and otherwise captain | None |
+| `POST …/certificates` | engineer | `through` |
+| `GET …/certificates/:number`, `…/draft-certificate?through=DAY` | | |
 | `GET …`, `…/terms`, `…/closed-seasons`, `…/stoppages/:id`, `…/statement` | | |
-| `GET /contracts`, `…/seats`, `…/stoppages`, `…/stoppages/:id/decisions` | | Paged: pass a reply's `next` as `?after=`. Stoppages also take `?status=` |
+| `GET /contracts`, `…/seats`, `…/stoppages`, `…/stoppages/:id/decisions`, `…/certificates` | | Paged: pass a reply's `next` as `?after=`. Stoppages also take `?status=` |
 | `GET /healthz` | anyone | |
 
 A write that's sent again with the same `Idempotency-Key` header isn't done twice. A token is only shown once, so a repeat of that request gets 409. If the reply was lost, ask again under a new key.
@@ -106,12 +129,26 @@ Until their last staff token is replaced, they can still add accounts and issue 
 - `lines` shows each run of minutes with its `cause`, the other causes that it `overlaps`, its terms, and what it earned. `award` adds them up, and rounds pay once, with half a cent going up.
 - The work is first due at the end of `due_on`. The `deadline` moves on from there by the extra minutes, skipping closed seasons. `completion_date` is the port's day that has the last minute before it.
 - `disputed` and `pending` each list their `stoppages`, which aren't in `lines`. Their `if_accepted` is what the whole award would be if those were accepted too. That can be less than `award`, when their cause comes first and earns less.
+- `certified` is the sum of every certificate's `net`, and `uncertified` is `award` less that.
+
+## Certificates
+
+A certificate is worked out from the record as it stands at the moment of issue, and locks nothing. Its *figures* are `stopped_minutes`, `waiting_pay` and `extra_minutes`, as in an award.
+
+- It has a `number`, `issued_by` and `issued_at`, and covers the port's days `from` to `through`. `from` is the day after the last certificate's `through`, or `starts_on`.
+- `to_date` is the award for the stopped minutes before the end of `through`. Its deadline skips later closed seasons too.
+- `period` is the figures for its own days, with their pay rounded once.
+- `corrections` has the `number` of each earlier certificate whose days are now worth something else. Beside it is what its `period` would be now, less that as issued and all earlier corrections to it.
+- `net` is what it awards: its `to_date` less the last certificate's. Negative pay is owed back to the port, and negative minutes are taken back. `rounding` is the pay in `net`, less that in `period` and `corrections`.
+- `disputed` and `pending` list the stoppages that begin before the end of `through`, whole. Each `if_accepted` is what `to_date` would be.
+
+A `through` that's before `starts_on`, or hasn't ended at the port, gets 400. Otherwise, one that's already certified gets 409, as does a contract's 1,001st certificate. A draft shows what issuing would give now, without `issued_by` and `issued_at`, and saves nothing. The list has each certificate's `number`, `from`, `through` and `net`.
 
 ## What's checked
 
 ### Proved
 
-These hold for any stoppages, terms and closed seasons, whenever a statement is returned:
+These hold for any stoppages, terms and closed seasons, whenever a statement or a certificate is worked out:
 
 - Every minute of an accepted stoppage is in exactly one line, and no other minute is in any. Its cause and what it earns follow the terms in force in that minute.
 - The terms in force are those with the latest day that has begun, and of those the last recorded, in whatever order the rows were read.
@@ -121,6 +158,9 @@ These hold for any stoppages, terms and closed seasons, whenever a statement is 
 - Each deadline leaves exactly its extra minutes of digging time, and is no later than that takes. With no extra minutes it stays at the end of `due_on`, even in a closed season.
 - If all the disputed stoppages are accepted and nothing else changes, the award becomes exactly their `if_accepted`. The same goes for the pending ones.
 - The disputed and the pending lists have the ids of exactly the stoppages with that status.
+- A certificate's `to_date` and both of its `if_accepted` figures are the sum of what each minute before its end is worth, with deadlines as above. Accepting just the disputed or the pending stoppages that it lists gives that `if_accepted`.
+- Its `net` and all the earlier ones add up exactly to its `to_date`, whatever those covered or awarded.
+- `certified` is the sum of the nets, and with `uncertified` it adds up to the award.
 - The table of allowed decisions never brings back a withdrawn stoppage. An accepted one or a pending breakdown has to be disputed before it can be withdrawn.
 
 **Where the proofs stop.** They don't cover:
@@ -129,6 +169,7 @@ These hold for any stoppages, terms and closed seasons, whenever a statement is 
 - when each of the port's days begins and ends, or which cause each kind of stoppage belongs to
 - which minute `completion_date` is taken from, though a minute's date is proved to be the last day that has begun
 - a line's `overlaps`, or anything about a listed stoppage but its id
+- copying a certificate's figures into its reply and its row
 - whether a statement is always returned, what's saved, or who may call
 
 ### Checked at run time
@@ -141,6 +182,7 @@ The database refuses a commit, from any route or program, that would:
 - have someone accept or dispute a stoppage that they logged, or withdraw a breakdown that they logged
 - leave a contract without terms from its first day
 - store a token for account 1
+- change or delete a certificate, or add one whose number or first day doesn't follow the last
 
 These rules trust the ids. SQL that's written by hand can still renumber a pending stoppage or a season that it cancels, or add a decision ahead of earlier ones. No route does.
 
@@ -149,10 +191,11 @@ Each statement also checks that the contract has terms and that its minutes and 
 ### Only tested
 
 - **Reading the rows, the port's days, and the JSON,** with all else that the proofs leave out of a statement. Drawn contracts go in through the routes, around eight kinds of change of the clocks, and their lines, lists and awards are compared with a model that goes minute by minute. The start of a day is also tried at every change of the clocks in every zone, from 2000 to 2039.
-- **Who may call each route,** including that only captains log, and only engineers accept, dispute and withdraw a breakdown. Every route is tried by outsiders, by each side and by someone who has left. Another test finds no difference in an outsider's replies when a contract's stoppages, decisions, terms and seasons differ. Ids do give away how many rows other contracts have (NOTES.md).
+- **Whole certificates,** including `period`, `corrections`, `rounding` and what's carried from one to the next. The same drawn contracts are certified in drawn runs of days, with late decisions, amendments and seasons in between, and compared with that model.
+- **Who may call each route,** including that only captains log, and only engineers accept, dispute, withdraw a breakdown and issue a certificate. Every route is tried by outsiders, by each side and by someone who has left. Another test finds no difference in an outsider's replies when a contract's stoppages, decisions, terms and seasons differ. Ids do give away how many rows other contracts have (NOTES.md).
 - **That captains can't get a logged breakdown paid.** They send every route that writes, in drawn orders, and the pay is checked. Everyone who mustn't withdraw a stoppage tries to, for every kind and status.
 - **Shutting someone out.** A member of staff adds accounts and takes tokens in drawn orders, and none of those tokens works after the three steps above.
 - **That a valid request is accepted.** Every decision is tried on every kind and status, and generated runs of requests look for a 500.
-- **Retries and races.** Every route that writes is sent twice under one key. A stoppage, a decision, an amendment, a closed season and a contract are each saved once when a reply is lost, and a late retry doesn't undo what came after it. Decisions race with each other and with a change of post.
+- **Retries and races.** Every route that writes is sent twice under one key. A stoppage, a decision, an amendment, a closed season, a certificate and a contract are each saved once when a reply is lost, and a late retry doesn't undo what came after it. Decisions race with each other and with a change of post, and engineers race to issue certificates.
 - **Upgrading.** The server is started on rows such as an older build wrote.
 - **Quotas.** A script fills a contract to each one through the built program, with callers racing for the last places.
