@@ -1,6 +1,6 @@
 // Works out the figures of a contract's next certificate, from the record as it now stands.
 import ./award { Settlement, figures_of, settle }
-import ./figures { Figures, is_total }
+import ./figures { Figures, is_difference, is_total }
 import ./minutes { Minute }
 import ./owed { is_worth }
 import ./terms { Money }
@@ -30,6 +30,7 @@ pub fn value(record: Record, due: Minute, earlier: [Earlier], until: Minute) -> 
   // Nothing is paid twice or lost, whatever the earlier certificates covered or awarded.
   claim is_worth(result.to_date.award.figures, record, [:accepted], 0, until)
   claim is_total(result.to_date.award.figures, earlier.map(it => it.net) + [result.net])
+  claim are_corrections(result.corrections, earlier, result.worth)
 
   to_date = settle(record, due, until)
   worth = divide(to_date.lines, earlier.map(it => it.until) + [until])
@@ -56,13 +57,30 @@ fn divide(lines: [Line], ends: [Minute]) -> List<Figures> {
 
 fn corrections_to(earlier: [Earlier], worth: [Figures]) -> List<Correction> {
   require earlier.size <= worth.size
+  claim are_corrections(result, earlier, worth)
 
   var corrections = List<Correction>()
   for at, certificate in earlier {
+    invariant are_corrections(corrections, earlier[..at], worth)
+
     if worth[at] != certificate.billed {
       corrections.push(Correction { number: at + 1, change: worth[at].minus(certificate.billed) })
     }
   }
 
   corrections
+}
+
+// Each certificate whose days are worth something else has one, for the difference, in order.
+spec fn are_corrections(corrections: [Correction], earlier: [Earlier], worth: [Figures]) -> Bool {
+  earlier.size <= worth.size
+    and (every it in corrections {
+      1 <= it.number <= earlier.size
+        and worth[it.number - 1] != earlier[it.number - 1].billed
+        and is_difference(it.change, worth[it.number - 1], earlier[it.number - 1].billed)
+    })
+    and (every at in 0..earlier.size {
+      worth[at] == earlier[at].billed or any it in corrections { it.number == at + 1 }
+    })
+    and every at in 1..corrections.size { corrections[at - 1].number < corrections[at].number }
 }
