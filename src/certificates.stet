@@ -18,8 +18,12 @@ import ./timeline { Record }
 import ./valuation { Earlier, value }
 
 pub fn add_routes(edit router: http.Router<Text>) {
-  // A certificate can be too large to be kept with its idempotency key, so a repeat reads it again.
-  router.change_then("POST /contracts/:contract/certificates", issue, show_issued)
+  // A certificate is worked out inside its transaction, which for the largest contract comes close
+  // to the usual limit. It can be too large to keep with its idempotency key, so a repeat reads it.
+  router.with(http.Options { cpu: 2s }, group => {
+    group.change_then("POST /contracts/:contract/certificates", issue, show_issued)
+  })
+
   router.read("GET /contracts/:contract/draft-certificate", show_draft)
   router.query("GET /contracts/:contract/certificates", list_certificates)
   router.query("GET /contracts/:contract/certificates/:number", show_certificate)

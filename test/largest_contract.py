@@ -1,6 +1,7 @@
 #!/usr/bin/env python3
 """Fills one contract to every quota, has several captains race for its last places, and checks the
-statement. Most stoppages go in through psql, since logging them one at a time would take minutes."""
+statement and the last certificates. Most stoppages go in through psql, since logging them one at a
+time would take minutes."""
 import json
 import os
 import subprocess
@@ -15,13 +16,15 @@ ADMIN = "a token that's only for this test"
 SEEDED = 49_980
 
 
-def call(method, path, body=None, token=ADMIN):
+def call(method, path, body=None, token=ADMIN, key=None):
     request = urllib.request.Request(
         os.environ["URL"] + path,
         method=method,
         data=None if body is None else json.dumps(body).encode(),
         headers={"Authorization": f"Bearer {token}", "Content-Type": "application/json"},
     )
+    if key:
+        request.add_header("Idempotency-Key", key)
     try:
         with urllib.request.urlopen(request, timeout=60) as reply:
             return reply.status, json.loads(reply.read() or "null")
@@ -61,9 +64,13 @@ def fill_until_refused(path, room, body_for):
     assert call("POST", path, body_for(room))[0] == 409
 
 
+def run_sql(statements):
+    subprocess.run(["psql", "-q", os.environ["DATABASE_URL"], "-c", statements], check=True)
+
+
 def seed_stoppages(contract_id, captain, engineer):
     """Each lasts 30 minutes and starts 20 after the last, which makes two lines of each."""
-    statements = f"""
+    run_sql(f"""
         insert into stoppage (contract_id, kind, starts_at, ends_at, note, logged_by, status)
         select {contract_id}, (array['passing_ship', 'breakdown', 'rough_water'])[n % 3 + 1],
           timestamptz '2020-01-01Z' + n * interval '20 min',
@@ -72,8 +79,47 @@ def seed_stoppages(contract_id, captain, engineer):
         from generate_series(0, {SEEDED - 1}) n;
         insert into decision (stoppage_id, status, decided_by)
         select id, 'accepted', {engineer} from stoppage;
-        analyze stoppage, decision"""
-    subprocess.run(["psql", "-q", os.environ["DATABASE_URL"], "-c", statements], check=True)
+        analyze stoppage, decision""")
+
+
+def nth_day(n):
+    return {"through": str(date(2019, 12, 31) + timedelta(n))}
+
+
+def check_last_certificates(contract, token, award):
+    """The first 998 were issued before any stoppage was logged, so the next corrects most of them."""
+    path = f"{contract}/certificates"
+    draft = ok("GET", f"{contract}/draft-certificate?through=2023-01-31")
+    began = time.monotonic()
+    issued = ok("POST", path, {"through": "2023-01-31"}, token)
+    print(f"{len(issued['corrections'])} corrections in {time.monotonic() - began:.1f} s")
+    assert draft.items() < issued.items() and issued["number"] == 999
+    assert issued["to_date"] == award and issued["net"].items() < award.items()
+    assert len(issued["corrections"]) == -(-award["stopped_minutes"]["total"] // 1440)
+    assert sum(change["waiting_pay"] for change in issued["corrections"]) == award["waiting_pay"]
+
+    # With every stoppage listed, the reply is too large to be kept with its idempotency key.
+    run_sql(f"""
+        insert into decision (stoppage_id, status, reason, decided_by)
+        select id, 'disputed', 'No.', {issued["issued_by"]} from stoppage;
+        update stoppage set status = 'disputed'""")
+
+    def issue_last(key):
+        return call("POST", path, {"through": "2023-02-28"}, token, key)
+
+    with ThreadPoolExecutor(4) as pool:
+        replies = dict(zip("abcd", pool.map(issue_last, "abcd")))
+    statuses = Counter(status for status, _ in replies.values())
+    assert statuses == {201: 1, 409: 3}, statuses
+    last = ok("GET", f"{path}/1000")
+    winner = next(key for key, reply in replies.items() if reply == (201, last))
+    assert issue_last(winner) == (201, last)
+    assert len(last["disputed"]["stoppages"]) == 50_000
+    assert last["net"]["waiting_pay"] == -award["waiting_pay"]
+
+    for through, status in [("2023-03-31", 409), ("2999-12-31", 400)]:
+        assert call("POST", path, {"through": through}, token)[0] == status
+        assert call("GET", f"{contract}/draft-certificate?through={through}")[0] == status
 
 
 def check():
@@ -102,6 +148,8 @@ def check():
         return {"name": "Herring", "first_day": day, "last_day": day}
 
     fill_until_refused(f"{contract}/closed-seasons", 1000, season)
+    for n in range(1, 999):
+        ok("POST", f"{contract}/certificates", nth_day(n), engineer_token)
     seed_stoppages(contract_id, captains[0][0], engineer)
 
     swell = {"kind": "rough_water", "starts_at": "2023-01-01T00:00:00Z", "ends_at": "2023-01-01T01:00:00Z"}
@@ -124,6 +172,7 @@ def check():
     open_days = -(-ships * 30 // 1440)
     assert award["completion_date"] == str(date(2029, 12, 31) + timedelta(2 * open_days))
     assert len(statement["pending"]["stoppages"]) == 20
+    check_last_certificates(contract, engineer_token, award)
 
 
 server = subprocess.Popen([os.environ["PROGRAM"]], env={**os.environ, "ADMIN_TOKEN": ADMIN})
