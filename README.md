@@ -160,6 +160,7 @@ These hold for any stoppages, terms and closed seasons, whenever a statement or 
 - The disputed and the pending lists have the ids of exactly the stoppages with that status.
 - A certificate's `to_date` and both of its `if_accepted` figures are the sum of what each minute before its end is worth, with deadlines as above. Accepting just the disputed or the pending stoppages that it lists gives that `if_accepted`.
 - Its `net` and all the earlier ones add up exactly to its `to_date`, whatever those covered or awarded.
+- Its `period` is what its own minutes are worth. Each earlier certificate whose minutes are worth something other than was billed has one correction, in order, for exactly the difference, and no other has any.
 - `certified` is the sum of the nets, and with `uncertified` it adds up to the award.
 - The table of allowed decisions never brings back a withdrawn stoppage. An accepted one or a pending breakdown has to be disputed before it can be withdrawn.
 
@@ -169,7 +170,7 @@ These hold for any stoppages, terms and closed seasons, whenever a statement or 
 - when each of the port's days begins and ends, or which cause each kind of stoppage belongs to
 - which minute `completion_date` is taken from, though a minute's date is proved to be the last day that has begun
 - a line's `overlaps`, or anything about a listed stoppage but its id
-- copying a certificate's figures into its reply and its row
+- a certificate's `rounding`, copying its figures into its reply, or saving what has been billed for the next one
 - whether a statement is always returned, what's saved, or who may call
 
 ### Checked at run time
@@ -191,7 +192,7 @@ Each statement also checks that the contract has terms and that its minutes and 
 ### Only tested
 
 - **Reading the rows, the port's days, and the JSON,** with all else that the proofs leave out of a statement. Drawn contracts go in through the routes, around eight kinds of change of the clocks, and their lines, lists and awards are compared with a model that goes minute by minute. The start of a day is also tried at every change of the clocks in every zone, from 2000 to 2039.
-- **Whole certificates,** including `period`, `corrections`, `rounding` and what's carried from one to the next. The same drawn contracts are certified in drawn runs of days, with late decisions, amendments and seasons in between, and compared with that model.
+- **Whole certificates,** including `rounding` and what's carried from one to the next. The same drawn contracts are certified in drawn runs of days, with late decisions, amendments and seasons in between, and compared with that model.
 - **Who may call each route,** including that only captains log, and only engineers accept, dispute, withdraw a breakdown and issue a certificate. Every route is tried by outsiders, by each side and by someone who has left. Another test finds no difference in an outsider's replies when a contract's stoppages, decisions, terms and seasons differ. Ids do give away how many rows other contracts have (NOTES.md).
 - **That captains can't get a logged breakdown paid.** They send every route that writes, in drawn orders, and the pay is checked. Everyone who mustn't withdraw a stoppage tries to, for every kind and status.
 - **Shutting someone out.** A member of staff adds accounts and takes tokens in drawn orders, and none of those tokens works after the three steps above.

@@ -173,6 +173,12 @@ pub fn assign(record: Record, counted: [Status], until: Minute) -> List<Line> {
 
 // Returns the parts of the lines that are in `from..until`. The lines have to be in order.
 pub fn cut(lines: [Line], from: Minute, until: Minute) -> List<Line> {
+  claim every record: Record, end: Int {
+    if until <= end and account_for(lines, record, [:accepted], 0, end) {
+      account_for(result, record, [:accepted], from, until)
+    }
+  }
+
   if until <= from { return [] }
   rest = lines[lines.partition_point(line => line.span.to <= from)..]
   rest[..rest.partition_point(line => line.span.from < until)].map(line => {

@@ -2,9 +2,9 @@
 import ./award { Settlement, figures_of, settle }
 import ./figures { Figures, is_difference, is_total }
 import ./minutes { Minute }
-import ./owed { is_worth }
+import ./owed { is_worth, sum_is_worth }
 import ./terms { Money }
-import ./timeline { Line, Record, cut }
+import ./timeline { Line, Record, account_for, cut }
 
 // A certificate that has been issued. Its days end at `until`, and `billed` is its period as issued
 // plus every correction to it so far.
@@ -25,11 +25,16 @@ pub data Valuation {
 
 // `earlier` has all of the contract's certificates in order, and the new one's days end at `until`.
 pub fn value(record: Record, due: Minute, earlier: [Earlier], until: Minute) -> Valuation {
+  require every certificate in earlier { certificate.until <= until }
   claim result.to_date == settle(record, due, until)
 
   // Nothing is paid twice or lost, whatever the earlier certificates covered or awarded.
   claim is_worth(result.to_date.award.figures, record, [:accepted], 0, until)
   claim is_total(result.to_date.award.figures, earlier.map(it => it.net) + [result.net])
+
+  // Each certificate's own days are valued by themselves, from where the one before it ends.
+  claim are_worth(result.worth, record, earlier.map(it => it.until) + [until])
+  claim result.worth.last() == result.period
   claim are_corrections(result.corrections, earlier, result.worth)
 
   to_date = settle(record, due, until)
@@ -46,9 +51,32 @@ pub fn value(record: Record, due: Minute, earlier: [Earlier], until: Minute) -> 
 
 // Returns the figures for the minutes up to each of `ends`, from the one before it.
 fn divide(lines: [Line], ends: [Minute]) -> List<Figures> {
+  claim every record: Record, end: Int {
+    if account_for(lines, record, [:accepted], 0, end) and ends.all(until => until <= end) {
+      are_worth(result, record, ends)
+    }
+  }
+
   var worth = List<Figures>(), from: Minute = 0
-  for until in ends {
-    worth.push(figures_of(cut(lines, from, until)))
+  for at, until in ends {
+    invariant from == start_of(ends, at)
+    invariant every record: Record, end: Int {
+      if account_for(lines, record, [:accepted], 0, end) and ends.all(it => it <= end) {
+        are_worth(worth, record, ends[..at])
+      }
+    }
+
+    part = cut(lines, from, until)
+    figures = figures_of(part)
+    prove every record: Record {
+      if from <= until and account_for(part, record, [:accepted], from, until) {
+        is_worth(figures, record, [:accepted], from, until)
+      }
+    } by {
+      sum_is_worth(figures, part, record, [:accepted], from, until)
+    }
+
+    worth.push(figures)
     from = until
   }
 
@@ -69,6 +97,16 @@ fn corrections_to(earlier: [Earlier], worth: [Figures]) -> List<Correction> {
   }
 
   corrections
+}
+
+// ## For the claims
+
+spec fn start_of(ends: [Minute], at: Int) -> Int { ends.get(at - 1) else 0 }
+
+spec fn are_worth(worth: [Figures], record: Record, ends: [Minute]) -> Bool {
+  worth.size == ends.size and every at in 0..ends.size {
+    is_worth(worth[at], record, [:accepted], start_of(ends, at), ends[at])
+  }
 }
 
 // Each certificate whose days are worth something else has one, for the difference, in order.
