@@ -120,8 +120,6 @@ proof fn lines_agree(
     lines_agree(lines[..lines.size - 1], record, counted, measure, since, from)
     steady(record, counted, measure, since, from, to, per_minute(last, measure))
     steady(record, counted, measure, since, to, until, 0)
-  } else {
-    steady(record, counted, measure, since, since, until, 0)
   }
 }
 
