@@ -2,7 +2,7 @@
 
 ## Open questions about the spec
 
-None.
+- Should `accept-pending` say when it leaves out stoppages that the engineer logged as a captain? The ticket has it accept every pending one, but rule 5 forbids those. For now it accepts the rest and leaves those pending for another engineer. The reply doesn't mention them, and the draft still lists them.
 
 ## Rules that must always hold
 
@@ -18,6 +18,8 @@ None.
 10. Once `ADMIN_TOKEN` is changed, nothing but the new one signs in as account 1.
 11. Only a contract's engineers issue its certificates. One that's issued is never changed or removed, and each day up to the last `through` is in exactly one, even when engineers issue at once.
 12. Nothing is paid twice or lost: the `net` figures of certificates 1 to N add up exactly to what the days that they cover were worth when N was issued, however those days were divided.
+13. Every stoppage in a reply of `accept-pending` is accepted by just one new decision, and no other stoppage changes. A request that's refused changes nothing.
+14. `accept-pending` never overturns a dispute or a withdrawal, even one that's made at the same moment.
 
 ## Other rules
 
@@ -34,6 +36,7 @@ None.
 - A stoppage is logged once it's over, in whole minutes, and no earlier than the contract's first day. One that ends at 09:00 doesn't overlap one that starts then. A long one can be logged in pieces, and minutes that are logged twice count once.
 - A stoppage is never edited. To correct one, it's logged again, and the wrong one is withdrawn.
 - An engineer may accept a pending or disputed stoppage, and dispute a pending or accepted one, with no time limit. Any other decision gets 409.
+- A `last_id` of null gets 400, so a client that found no id doesn't accept everything. One of zero or less accepts nothing, and one that doesn't fit in 64 bits gets 400.
 - Any of a contract's captains may withdraw a passing ship or rough water that's pending or disputed. An engineer may withdraw a breakdown that's disputed. In any other status they get 409. Anyone else who can see the stoppage gets 403, whatever its status. Withdrawing is final.
 - A breakdown that a captain withdrew, back when they could, stays withdrawn.
 - Staff are trusted completely. They can issue the token of any account but 1, and so log and accept a stoppage in other people's names. Terms and seasons don't say who entered them.
