@@ -231,21 +231,21 @@ pub fn stoppages_to_review(engineer: Engineer) -> sql.Writable<Stoppages, sql.Ev
 
 pub type Decisions {}
 
-Decisions is tables.OfParent {
-  Parent = Stoppages
+// A `tables.OfParent` could only be added to under one stoppage at a time.
+Decisions is tables.Shared {
   name = "decision"
-  parent_column = "stoppage_id"
+  fixed = ["stoppage_id"]
 }
 
 pub fn decisions(reader: Reader) -> sql.Rows<Decisions> {
-  Decisions.under(Stoppages.rows().where("contract_id = {reader.contract}").as_parents()).readable()
+  decisions_on(Stoppages.rows().where("contract_id = {reader.contract}")).read_only()
 }
 
 pub fn decisions_on(
   stoppages: sql.Writable<Stoppages, sql.Everyone>,
-  id: Int,
-) -> sql.Writable<Decisions> {
-  Decisions.under(stoppages.as_parents()).writable().under_parent(id)
+) -> sql.Writable<Decisions, sql.Everyone> {
+  Decisions.rows()
+    .restrict_to("exists (select 1 from {stoppages} where stoppage.id = decision.stoppage_id)")
 }
 
 pub type Versions {}

@@ -52,8 +52,8 @@ fn decide(
 
   tx.must_change("update {rows} set status = {status} where id = {id}")
   tx.execute("""
-    insert into {access.decisions_on(rows, id)} (status, reason, decided_by)
-    values ({status}, {reason}, {by.account})
+    insert into {access.decisions_on(rows)} (stoppage_id, status, reason, decided_by)
+    values ({id}, {status}, {reason}, {by.account})
     """)
   Stoppage { ..stoppage, status }
 }
