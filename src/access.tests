@@ -24,6 +24,8 @@ fn set_up_contract(name: Str) -> Customer {
   _ = job.close("2027-04-01", "2027-06-30", name)
   _ = job.accept(job.log("passing_ship", "01-10T08:00", "01-10T09:00", name))
   _ = job.dispute(job.log("rough_water", "01-11T08:00", "01-11T09:00", name), name)
+  _ = job.log("passing_ship", "01-11T10:00", "01-11T11:00", name)
+  expect job.accept_pending("2027-01-11").int_at("accepted.size") == 1
   _ = job.withdraw(job.log("rough_water", "01-12T08:00", "01-12T09:00", name))
   _ = job.log("passing_ship", "01-13T08:00", "01-13T09:00", name)
   _ = job.dispute(job.log("breakdown", "01-14T08:00", "01-14T09:00", name), name)

@@ -5,7 +5,7 @@ import sim
 import server/scenarios
 import ./scenes { Job, add_job, add_person, admin, amendment_body, contract_body, season_body }
 import ./scenes {
-  account_body, certificate_body, stoppage_body, terms_body, test_keys, with_server,
+  account_body, certificate_body, cutoff_body, stoppage_body, terms_body, test_keys, with_server,
 }
 
 with scenarios
@@ -25,6 +25,7 @@ fn body_for(pattern: Str) -> Text {
     "closed-seasons" => season_body("2027-04-01", "2027-06-30")
     "stoppages" => stoppage_body("passing_ship", "01-10T00:00", "01-10T08:00")
     "stoppages/:id/dispute" => `{"reason":"The vessel was working."}`
+    "accept-pending" => cutoff_body("2027-01-31")
     "certificates" => certificate_body("2027-01-31")
     else => ""
   }

@@ -1,5 +1,5 @@
 // Engineers accept or dispute stoppages, and withdraw breakdowns. Captains withdraw the other
-// kinds. Each decision is kept.
+// kinds. Each decision is kept, even when many stoppages are accepted at once.
 import error
 import json { Json }
 import sql { Row }
@@ -8,6 +8,8 @@ import server/http
 import server/owned
 import server/verbs { Verbs }
 import ./access { Engineer, Reader, Stoppages, Withdrawer }
+import ./calendar { Day, day_after }
+import ./contracts
 import ./log_book { Status, may_become }
 import ./stoppages { Stoppage }
 
@@ -15,6 +17,7 @@ pub fn add_routes(edit router: http.Router<Text>) {
   router.change("POST /contracts/:contract/stoppages/:id/accept", accept)
   router.change("POST /contracts/:contract/stoppages/:id/dispute", dispute)
   router.change("POST /contracts/:contract/stoppages/:id/withdraw", withdraw)
+  router.change("POST /contracts/:contract/accept-pending", accept_pending)
   router.query("GET /contracts/:contract/stoppages/:id/decisions", list_decisions)
 }
 
@@ -56,6 +59,36 @@ fn decide(
     values ({id}, {status}, {reason}, {by.account})
     """)
   Stoppage { ..stoppage, status }
+}
+
+// A null isn't read as "left out", since that would accept more than the engineer may have seen.
+data Cutoff { through: Day, last_id: Int? }
+Cutoff is Json { null_is_none = false }
+
+data Acceptances is Json { accepted: List<Int> }
+
+fn accept_pending(engineer: Engineer, edit tx: Tx, cutoff: Cutoff) -> Acceptances {
+  reader = engineer.reader
+  contract = contracts.load(reader, edit tx)
+  error.check(
+    cutoff.through >= contract.starts_on,
+    "through is before the contract's first day",
+    code: "before_contract",
+  )
+
+  // Those that the engineer logged as a captain are left for another engineer.
+  rows = access.stoppages_to_review(engineer)
+  end = contract.calendar().start_of(day_after(cutoff.through))
+  var chosen =
+    rows.where("status = 'pending' and starts_at < {end} and logged_by <> {reader.account}")
+  if cutoff.last_id is some(last_id) { chosen = chosen.where("id <= {last_id}") }
+
+  accepted = tx.execute_all<Int>("update {chosen} set status = 'accepted' returning id").sorted()
+  tx.execute("""
+    insert into {access.decisions_on(rows)} (stoppage_id, status, decided_by)
+    select id, 'accepted', {reader.account} from unnest({accepted}::bigint[]) as id
+    """)
+  Acceptances { accepted }
 }
 
 data Decision is Json, Row {

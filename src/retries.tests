@@ -5,7 +5,9 @@ import server/scenarios { Call, Reply, TestClient }
 import server/test_db
 import ./log_book { Status }
 import ./scenes { Job, add_job, add_person, admin, amendment_body, contract_body, season_body }
-import ./scenes { certificate_body, stoppage_body, terms_body, test_keys, with_server, with_token }
+import ./scenes {
+  certificate_body, cutoff_body, stoppage_body, terms_body, test_keys, with_server, with_token,
+}
 
 with scenarios
 with Keys, keys.KeyChecks = test_keys()
@@ -29,6 +31,10 @@ fn decision(job: Job, stoppage: Str, status: Status) -> Call {
     :disputed => keyed(job.engineer.client, "{stoppage}/dispute", `{"reason":"No ship called."}`)
     else => keyed(job.captain.client, "{stoppage}/withdraw")
   }
+}
+
+fn bulk_acceptance(job: Job) -> Call {
+  keyed(job.engineer.client, "{job.path}/accept-pending", cutoff_body("2027-01-31"))
 }
 
 fn amendment(job: Job) -> Call {
@@ -189,6 +195,7 @@ fn write_to(job: Job, method: Str, pattern: Str) -> Call {
     ("POST", "stoppages/:id/accept") => decision(job, ship, :accepted)
     ("POST", "stoppages/:id/dispute") => decision(job, ship, :disputed)
     ("POST", "stoppages/:id/withdraw") => decision(job, ship, :withdrawn)
+    ("POST", "accept-pending") => bulk_acceptance(job)
     ("POST", "certificates") => certificate(job)
     else => panic("there's no call for {method} {pattern}")
   }

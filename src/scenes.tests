@@ -109,6 +109,15 @@ pub fn Job.log(self, kind: Str, from: Str, to: Str, note: Str = "") -> Text {
 
 pub fn Job.accept(self, stoppage: Str) -> Reply { @engineer.client.post("{stoppage}/accept", "") }
 
+pub fn cutoff_body(through: Str, last_id: Int? = none) -> Text {
+  body = json.object().put("through", through)
+  if last_id is some(id) { body.put("last_id", id).finish() } else { body.finish() }
+}
+
+pub fn Job.accept_pending(self, through: Str, last_id: Int? = none) -> Reply {
+  @engineer.client.post("{@path}/accept-pending", cutoff_body(through, last_id))
+}
+
 pub fn Job.dispute(self, stoppage: Str, reason: Str = "The gauge says otherwise.") -> Reply {
   @engineer.client.post("{stoppage}/dispute", json.object().put("reason", reason).finish())
 }

@@ -1,0 +1,151 @@
+// An engineer accepts the rest of a month's stoppages in one request.
+import json
+import keys
+import server/scenarios { Reply }
+import server/test_db
+import ./scenes { Job, add_job, add_job_from, add_person, admin, contract_body, cutoff_body }
+import ./scenes { test_keys, with_server }
+
+with scenarios
+with Keys, keys.KeyChecks = test_keys()
+
+fn add_job_of_2026() -> Job {
+  add_job_from(contract_body("north", "America/Los_Angeles").replace("2027", "2026"))
+}
+
+// `from` and `to` are Los Angeles winter times in 2026. Returns the new stoppage's path.
+fn log(job: Job, kind: Str, from: Str, to: Str) -> Text {
+  body = json.object()
+    .put("kind", kind)
+    .put("starts_at", "2026-{from}:00-08:00")
+    .put("ends_at", "2026-{to}:00-08:00")
+  logged = job.captain.client.post("{job.path}/stoppages", body.finish())
+  "{job.path}/stoppages/{logged.int_at("id")}"
+}
+
+fn id_of(stoppage: Str) -> Int { admin().get(stoppage).int_at("id") }
+
+fn status_of(stoppage: Str) -> Text { admin().get(stoppage).text_at("status") }
+
+// Returns each of a stoppage's decisions, with the account that made it.
+fn history(stoppage: Str) -> List<(Text, Int)> {
+  listed = admin().get("{stoppage}/decisions")
+  List.filled_by(
+    listed.int_at("items.size"),
+    at => (listed.text_at("items.{at}.status"), listed.int_at("items.{at}.decided_by")),
+  )
+}
+
+fn lists(reply: Reply, stoppages: [Text]) -> Bool {
+  reply.status() == 200
+    and reply.body == json.object().put("accepted", stoppages.map(path => id_of(path))).finish()
+}
+
+fn saved_rows() -> List<List<Text?>> {
+  test_db.rows(
+    "select stoppage::text from stoppage union all select decision::text from decision order by 1"
+  )
+}
+
+test "two months are accepted and certified, and late stoppages are accepted after them" {
+  with_server(() => {
+    job = add_job_of_2026()
+    a = log(job, "passing_ship", "01-10T08:00", "01-10T12:00")
+    b = log(job, "breakdown", "01-10T09:00", "01-10T09:30")
+    c = log(job, "rough_water", "01-15T06:00", "01-15T08:00")
+    d = log(job, "passing_ship", "01-20T08:00", "01-20T09:00")
+    e = log(job, "passing_ship", "01-21T08:00", "01-21T09:00")
+    f = log(job, "passing_ship", "01-31T23:00", "02-01T02:00")
+    g = log(job, "rough_water", "02-01T00:00", "02-01T01:00")
+    expect job.dispute(d).status() == 200 and job.withdraw(e).status() == 200
+    expect lists(job.accept_pending("2026-01-31"), [a, b, c, f])
+    for stoppage in [a, b, c, f] { expect history(stoppage) == [("accepted", job.engineer.id)] }
+    expect status_of(d) == "disputed" and status_of(e) == "withdrawn" and status_of(g) == "pending"
+    shown = admin().get("{job.path}/statement")
+    expect shown.json_at("award.stopped_minutes")
+      == `{"port":390,"contractor":30,"weather":120,"total":540}`
+    expect shown.json_at("award.waiting_pay") == "7800.00"
+    expect shown.int_at("award.extra_minutes") == 510
+
+    expect lists(job.accept_pending("2026-01-31"), []) and history(a).size == 1
+    january = job.certify("2026-01-31")
+    expect january.json_at("net.waiting_pay") == "5400.00"
+    expect january.int_at("net.extra_minutes") == 390
+    expect january.json_at("pending.stoppages") == "[]"
+    expect january.int_at("disputed.stoppages.size") == 1
+    expect january.int_at("disputed.stoppages.0.id") == id_of(d)
+
+    h = log(job, "passing_ship", "01-25T10:00", "01-25T10:30")
+    i = log(job, "passing_ship", "01-05T10:00", "01-05T11:00")
+    expect lists(job.accept_pending("2026-02-28", id_of(h)), [g, h]) and status_of(i) == "pending"
+    february = job.certify("2026-02-28")
+    expect february.json_at("period.waiting_pay") == "1200.00"
+    expect february.int_at("period.extra_minutes") == 120
+    expect february.int_at("corrections.size") == 1 and february.int_at("corrections.0.number") == 1
+    expect february.json_at("corrections.0.waiting_pay") == "600.00"
+    expect february.int_at("corrections.0.extra_minutes") == 30
+
+    expect job.dispute(a).status() == 200
+    keyed = job.engineer.client.with_header("idempotency-key", "january")
+    call = keyed.new_request("POST", "{job.path}/accept-pending", cutoff_body("2026-01-31"))
+    expect lists(call.send(), [i])
+    expect admin().get("{job.path}/statement").json_at("award.waiting_pay") == "4200.00"
+    j = log(job, "passing_ship", "01-06T10:00", "01-06T11:00")
+    expect lists(call.send(), [i]) and status_of(j) == "pending"
+  })
+}
+
+test "a request that's refused accepts nothing" {
+  with_server(() => {
+    (job, other, mate) = (add_job_of_2026(), add_job("south"), add_person("mate"))
+    expect job.seat(mate, "captain").status() == 204
+    ship = log(job, "passing_ship", "01-01T10:00", "01-01T11:00")
+    (path, before) = ("{job.path}/accept-pending", saved_rows())
+    for (client, status) in [
+      (job.captain.client, 403),
+      (mate.client, 403),
+      (admin(), 403),
+      (other.engineer.client, 404),
+    ] {
+      expect client.post(path, cutoff_body("2026-01-31")).status() == status
+    }
+
+    expect job.engineer.client.post(path, `{}`).status() == 400
+    for through in ["2025-12-31", "2026-02-30", "9999-12-31", "May", ""] {
+      expect job.accept_pending(through).status() == 400
+    }
+
+    for last_id in [`"soon"`, `"1"`, "1.5", "true", "null", "9223372036854775808"] {
+      body = json.object().put("through", "2026-01-31").raw("last_id", last_id).finish()
+      expect job.engineer.client.post(path, body).status() == 400
+    }
+
+    expect saved_rows() == before
+    expect lists(job.accept_pending("2026-01-01"), [ship])
+  })
+}
+
+test "through needn't have ended, and last_id needn't be a stoppage's" {
+  with_server(() => {
+    job = add_job()
+    ship = job.log_as("passing_ship", :pending)
+    for last_id in [0, -1, Int.min_value()] {
+      expect lists(job.accept_pending("2999-12-31", last_id), [])
+    }
+
+    expect lists(job.accept_pending("2999-12-31", Int.max_value()), [ship])
+  })
+}
+
+test "an engineer's own stoppages are left for another engineer, and the rest are accepted" {
+  with_server(() => {
+    (job, mate) = (add_job(), add_person("mate"))
+    expect job.seat(mate, "captain").status() == 204
+    own = job.log_as("passing_ship", :pending)
+    mates = Job { ..job, captain: mate }.log_as("passing_ship", :pending)
+    expect job.seat(job.captain, "engineer").status() == 204
+    expect lists(Job { ..job, engineer: job.captain }.accept_pending("2027-01-31"), [mates])
+    expect status_of(own) == "pending" and history(own).is_empty()
+    expect lists(job.accept_pending("2027-01-31"), [own])
+  })
+}
