@@ -1,8 +1,10 @@
 // An engineer accepts the rest of a month's stoppages in one request.
 import json
 import keys
+import tasks
 import server/scenarios { Reply }
 import server/test_db
+import ./log_book { Status }
 import ./scenes { Job, add_job, add_job_from, add_person, admin, contract_body, cutoff_body }
 import ./scenes { test_keys, with_server }
 
@@ -147,5 +149,76 @@ test "an engineer's own stoppages are left for another engineer, and the rest ar
     expect lists(Job { ..job, engineer: job.captain }.accept_pending("2027-01-31"), [mates])
     expect status_of(own) == "pending" and history(own).is_empty()
     expect lists(job.accept_pending("2027-01-31"), [own])
+  })
+}
+
+// ## Races
+
+// Returns the same contract as a second engineer sees it.
+fn with_second_engineer(job: Job) -> Job {
+  second = add_person("second")
+  expect job.seat(second, "engineer").status() == 204
+  Job { ..job, engineer: second }
+}
+
+test "when two engineers accept the pending stoppages at once, one of them gets an empty list" {
+  with_server(() => {
+    job = add_job_of_2026()
+    jobs = [with_second_engineer(job), job]
+    ship = log(job, "passing_ship", "01-06T10:00", "01-06T11:00")
+    replies = simulate(only: [], () => tasks.map(jobs, one => one.accept_pending("2027-03-01")))
+    winner = if lists(replies[0], [ship]) { 0 } else { 1 }
+    expect lists(replies[winner], [ship]) and lists(replies[1 - winner], [])
+    expect history(ship) == [("accepted", jobs[winner].engineer.id)]
+  })
+}
+
+test "a decision that's made at the same moment is never overturned or doubled" {
+  rival = each(Status.disputed, :withdrawn, :accepted)
+  with_server(() => {
+    job = add_job()
+    second = with_second_engineer(job)
+    (quiet, ship) = (job.log_as("passing_ship", :pending), job.log_as("passing_ship", :pending))
+    replies = simulate(only: [], () => tasks.map_index(2, at => {
+      if at == 0 {
+        job.accept_pending("2027-01-31")
+      } else {
+        second.decide("passing_ship", ship, rival)
+      }
+    }))
+
+    in_bulk = ("accepted", job.engineer.id)
+    by_rival = (rival.name, if rival is :withdrawn { job.captain.id } else { second.engineer.id })
+    expect history(quiet) == [in_bulk]
+    if lists(replies[0], [quiet]) {
+      expect replies[1].status() == 200 and history(ship) == [by_rival]
+    } else if rival is :disputed {
+      expect lists(replies[0], [quiet, ship])
+      expect replies[1].status() == 200 and history(ship) == [in_bulk, by_rival]
+    } else {
+      expect lists(replies[0], [quiet, ship])
+      expect replies[1].status() == 409 and history(ship) == [in_bulk]
+    }
+
+    expect status_of(ship) == if replies[1].status() == 200 { rival.name } else { "accepted" }
+  })
+}
+
+// Ids are handed out before a commit, so a lower one could otherwise turn up behind `last_id`.
+test "last_id leaves out whatever was still being logged when the draft was read" {
+  with_server(() => {
+    job = add_job()
+    drafts = simulate(only: [], () => tasks.map_index(2, _ => {
+      _ = job.log("passing_ship", "01-10T08:00", "01-10T09:00")
+      job.engineer.client.get("{job.path}/draft-certificate?through=2027-01-31")
+    }))
+
+    first =
+      drafts.min_by(draft => draft.int_at("pending.stoppages.size")) else panic("there are two")
+    seen = List.filled_by(
+      first.int_at("pending.stoppages.size"),
+      at => first.int_at("pending.stoppages.{at}.id"),
+    )
+    expect job.accept_pending("2027-01-31", seen.max()).json_at("accepted") == json.encode(seen)
   })
 }

@@ -63,6 +63,18 @@ test "a decision is saved once, even if a reply is lost" {
   })
 }
 
+test "pending stoppages are accepted once, and listed, even if a reply is lost" {
+  with_server(() => {
+    job = add_job()
+    ships = List.filled_by(2, _ => job.log_as("passing_ship", :pending))
+    expect retried(bulk_acceptance(job)).body == `{"accepted":[1,2]}`
+    for ship in ships {
+      expect admin().get(ship).text_at("status") == "accepted"
+      expect admin().get("{ship}/decisions").int_at("items.size") == 1
+    }
+  })
+}
+
 test "an amendment is saved once, even if a reply is lost" {
   with_server(() => {
     job = add_job()
@@ -114,6 +126,21 @@ test "a late retry doesn't overturn a later dispute" {
     expect acceptance.send().status() == 200 and job.dispute(ship).status() == 200
     expect acceptance.send().status() == 200
     expect admin().get(ship).text_at("status") == "disputed"
+  })
+}
+
+test "a late retry gets the same list of those accepted, unless its sender has left" {
+  with_server(() => {
+    job = add_job()
+    ship = job.log_as("passing_ship", :pending)
+    expect bulk_acceptance(job).send().body == `{"accepted":[1]}`
+    expect job.dispute(ship).status() == 200
+    expect bulk_acceptance(job).send().body == `{"accepted":[1]}`
+    expect admin().get(ship).text_at("status") == "disputed"
+
+    expect admin().delete("{job.path}/seats/{job.engineer.id}").status() == 204
+    again = bulk_acceptance(job).send()
+    expect again.status() == 409 and again.text_at("code") == "already_done"
   })
 }
 
