@@ -2,56 +2,14 @@
 """Fills one contract to every quota, has several captains race for its last places, and checks the
 statement and the last certificates. Most stoppages go in through psql, since logging them one at a
 time would take minutes."""
-import json
-import os
-import subprocess
 import time
-import urllib.error
-import urllib.request
 from collections import Counter
 from concurrent.futures import ThreadPoolExecutor
 from datetime import date, timedelta
 
-ADMIN = "a token that's only for this test"
+from service import add_person, call, ok, run_sql, with_server
+
 SEEDED = 49_980
-
-
-def call(method, path, body=None, token=ADMIN, key=None):
-    request = urllib.request.Request(
-        os.environ["URL"] + path,
-        method=method,
-        data=None if body is None else json.dumps(body).encode(),
-        headers={"Authorization": f"Bearer {token}", "Content-Type": "application/json"},
-    )
-    if key:
-        request.add_header("Idempotency-Key", key)
-    try:
-        with urllib.request.urlopen(request, timeout=60) as reply:
-            return reply.status, json.loads(reply.read() or "null")
-    except urllib.error.HTTPError as refusal:
-        return refusal.code, refusal.read()
-
-
-def ok(method, path, body=None, token=ADMIN):
-    status, reply = call(method, path, body, token)
-    assert 200 <= status < 300, (method, path, status, reply)
-    return reply
-
-
-def wait_for_server():
-    for _ in range(300):
-        try:
-            urllib.request.urlopen(os.environ["URL"] + "/healthz", timeout=5).close()
-            return
-        except OSError:
-            time.sleep(0.1)
-    raise SystemExit("the server didn't start")
-
-
-def add_person(contract, post):
-    account = ok("POST", "/accounts", {"name": post, "role": "member"})["id"]
-    ok("PUT", f"{contract}/seats/{account}", {"post": post})
-    return account, ok("POST", f"/accounts/{account}/token")["token"]
 
 
 def fill_until_refused(path, room, body_for):
@@ -62,10 +20,6 @@ def fill_until_refused(path, room, body_for):
         statuses = Counter(pool.map(lambda _: call("POST", path, body_for(room - 1))[0], range(4)))
     assert statuses == {201: 1, 409: 3}, statuses
     assert call("POST", path, body_for(room))[0] == 409
-
-
-def run_sql(statements):
-    subprocess.run(["psql", "-q", os.environ["DATABASE_URL"], "-c", statements], check=True)
 
 
 def seed_stoppages(contract_id, captain, engineer):
@@ -175,10 +129,4 @@ def check():
     check_last_certificates(contract, engineer_token, award)
 
 
-server = subprocess.Popen([os.environ["PROGRAM"]], env={**os.environ, "ADMIN_TOKEN": ADMIN})
-try:
-    wait_for_server()
-    check()
-finally:
-    server.terminate()
-    server.wait()
+with_server(check)
