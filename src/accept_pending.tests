@@ -2,6 +2,7 @@
 import json
 import keys
 import tasks
+import server/db
 import server/scenarios { Reply }
 import server/test_db
 import ./log_book { Status }
@@ -49,7 +50,21 @@ fn saved_rows() -> List<List<Text?>> {
   )
 }
 
-test "two months are accepted and certified, and late stoppages are accepted after them" {
+// Adds 3,000 of five minutes each, which would be slow to log one at a time. Returns their ids.
+fn add_march_ships(job: Job) -> List<Int> {
+  contract = admin().get(job.path).int_at("id")
+  with db.Pool = db.new_pool(), db.Db = test_db.of_scene() {
+    db.transaction(tx => tx.execute_all<Int>("""
+      insert into stoppage (contract_id, kind, starts_at, ends_at, note, logged_by)
+      select {contract}, 'passing_ship', start, start + interval '5 min', '', {job.captain.id}
+      from generate_series(timestamptz '2026-03-02Z', '2026-03-22T19:50Z', '10 min') as start
+      returning id
+      """))
+  }
+}
+
+test "two months are accepted and certified, and then late stoppages and a busy month" {
+  set_time_limit(120s)
   with_server(() => {
     job = add_job_of_2026()
     a = log(job, "passing_ship", "01-10T08:00", "01-10T12:00")
@@ -94,6 +109,12 @@ test "two months are accepted and certified, and late stoppages are accepted aft
     expect admin().get("{job.path}/statement").json_at("award.waiting_pay") == "4200.00"
     j = log(job, "passing_ship", "01-06T10:00", "01-06T11:00")
     expect lists(call.send(), [i]) and status_of(j) == "pending"
+
+    expect lists(job.accept_pending("2027-03-01"), [j])
+    ships = add_march_ships(job)
+    expect ships.size == 3000
+    expect job.accept_pending("2026-03-31").json_at("accepted") == json.encode(ships)
+    expect admin().get("{job.path}/statement").json_at("award.waiting_pay") == "305400.00"
   })
 }
 

@@ -17,8 +17,13 @@ pub fn add_routes(edit router: http.Router<Text>) {
   router.change("POST /contracts/:contract/stoppages/:id/accept", accept)
   router.change("POST /contracts/:contract/stoppages/:id/dispute", dispute)
   router.change("POST /contracts/:contract/stoppages/:id/withdraw", withdraw)
-  router.change("POST /contracts/:contract/accept-pending", accept_pending)
   router.query("GET /contracts/:contract/stoppages/:id/decisions", list_decisions)
+
+  // The database checks its rules for each stoppage, which for a full contract comes close to the
+  // usual limit.
+  router.with(http.Options { time_limit: 5m }, group => {
+    group.change("POST /contracts/:contract/accept-pending", accept_pending)
+  })
 }
 
 fn accept(engineer: Engineer, edit tx: Tx, id: Int) -> Stoppage {

@@ -19,7 +19,7 @@ def call(method, path, body=None, token=ADMIN, key=None):
     if key:
         request.add_header("Idempotency-Key", key)
     try:
-        with urllib.request.urlopen(request, timeout=60) as reply:
+        with urllib.request.urlopen(request, timeout=300) as reply:
             return reply.status, json.loads(reply.read() or "null")
     except urllib.error.HTTPError as refusal:
         return refusal.code, refusal.read()
