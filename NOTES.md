@@ -37,6 +37,7 @@
 - A stoppage is never edited. To correct one, it's logged again, and the wrong one is withdrawn.
 - An engineer may accept a pending or disputed stoppage, and dispute a pending or accepted one, with no time limit. Any other decision gets 409.
 - A `last_id` of null gets 400, so a client that found no id doesn't accept everything. One of zero or less accepts nothing, and one that doesn't fit in 64 bits gets 400.
+- If `accept-pending` keeps conflicting with other writes, then writes on every contract wait for it, each for up to 15 s. Reads don't wait. If it still can't finish, it gets 503 and accepts nothing.
 - Any of a contract's captains may withdraw a passing ship or rough water that's pending or disputed. An engineer may withdraw a breakdown that's disputed. In any other status they get 409. Anyone else who can see the stoppage gets 403, whatever its status. Withdrawing is final.
 - A breakdown that a captain withdrew, back when they could, stays withdrawn.
 - Staff are trusted completely. They can issue the token of any account but 1, and so log and accept a stoppage in other people's names. Terms and seasons don't say who entered them.

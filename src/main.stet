@@ -53,6 +53,10 @@ pub fn main() {
   var opened = db.open_from_settings(db.all_serializable())
   opened.migrate<database.Migrations>()
 
+  // A transaction that keeps conflicting is run alone. Accepting a large backlog takes longer than
+  // the usual 2 s, and would lose to other writes on every try.
+  opened.max_write_pause = 1m
+
   // Up to four cores serve requests. They share what's created above, and the database's
   // connections. Each has its own copy of anything that's created inside this call.
   cores.each(config.core_count(port), _ => {
