@@ -58,13 +58,13 @@ The statement's `award` is then:
  "deadline": "2026-07-01T10:30:00Z", "completion_date": "2026-07-01"}
 ```
 
-The engineer certifies January, whose `net` has those 4,200.00. Then another half hour of breakdown comes to light, before February is certified:
+The engineer certifies January, whose `net` has those 4,200.00. Then another half hour of breakdown comes to light. The engineer accepts whatever is pending, and certifies February:
 
 ```sh
 call $engineer POST $job/certificates '{"through": "2026-01-31"}'
 winch=$(call $captain POST $job/stoppages '{"kind": "breakdown", "note": "Winch",
   "starts_at": "2026-01-10T11:00:00-08:00", "ends_at": "2026-01-10T11:30:00-08:00"}' | jq .id)
-call $engineer POST $job/stoppages/$winch/accept
+call $engineer POST $job/accept-pending "{\"through\": \"2026-02-28\", \"last_id\": $winch}"
 call $engineer POST $job/certificates '{"through": "2026-02-28"}' | jq '{number, corrections, net}'
 ```
 
@@ -97,6 +97,7 @@ Send `Authorization: Bearer TOKEN`. `ADMIN_TOKEN` signs in as account 1, which i
 | `POST …/stoppages/:id/accept` | engineer | None |
 | `POST …/stoppages/:id/dispute` | engineer | `reason` |
 | `POST …/stoppages/:id/withdraw` | engineer for a breakdown, and otherwise captain | None |
+| `POST …/accept-pending` | engineer | `through`, and an optional `last_id` |
 | `POST …/certificates` | engineer | `through` |
 | `GET …/certificates/:number`, `…/draft-certificate?through=DAY` | | |
 | `GET …`, `…/terms`, `…/closed-seasons`, `…/stoppages/:id`, `…/statement` | | |
@@ -104,6 +105,21 @@ Send `Authorization: Bearer TOKEN`. `ADMIN_TOKEN` signs in as account 1, which i
 | `GET /healthz` | anyone | |
 
 A write that's sent again with the same `Idempotency-Key` header isn't done twice. A token is only shown once, so a repeat of that request gets 409. If the reply was lost, ask again under a new key.
+
+## Certifying a month
+
+1. Read `GET …/draft-certificate?through=2026-01-31`, and note the highest id in its `pending` list.
+2. Dispute the stoppages that are wrong.
+3. Accept the rest with `POST …/accept-pending`, passing that id, as in `{"through": "2026-01-31", "last_id": 412}`.
+4. Issue the certificate with `POST …/certificates`.
+
+Step 3 accepts the pending stoppages that begin before the end of `through`, each one whole, even if it runs past then. It leaves alone those with an id above `last_id`, which needn't be a stoppage's. Without `last_id`, it also accepts what was logged after the draft was read. The reply lists the ids, lowest first, as in `{"accepted": [409, 410, 412]}`, and the list may be empty. Each gets its own decision under the engineer's account, and can be disputed later.
+
+Nobody accepts a stoppage that they logged. So if the engineer used to be a captain, theirs stay pending for another engineer.
+
+`through` may be a day that's already certified, or one that hasn't ended. One that's missing, isn't a date or is before `starts_on` gets 400, as does a `last_id` that isn't a whole number.
+
+Accepting 3,000 takes about a second, and a full contract's 50,000 about 15. Other writes may have to wait meanwhile.
 
 ## Correcting a breakdown
 
@@ -193,10 +209,11 @@ Each statement also checks that the contract has terms and that its minutes and 
 
 - **Reading the rows, the port's days, and the JSON,** with all else that the proofs leave out of a statement. Drawn contracts go in through the routes, around eight kinds of change of the clocks, and their lines, lists and awards are compared with a model that goes minute by minute. The start of a day is also tried at every change of the clocks in every zone, from 2000 to 2039.
 - **Whole certificates,** including `rounding` and what's carried from one to the next. The same drawn contracts are certified in drawn runs of days, with late decisions, amendments and seasons in between, and compared with that model.
+- **Which stoppages `accept-pending` takes,** and that each gets one decision while no other changes. The same drawn contracts are accepted a day at a time, with stoppages on both sides of each midnight and a drawn `last_id`, and compared with that model. Refused requests are checked to leave every stoppage and decision as it was.
 - **Who may call each route,** including that only captains log, and only engineers accept, dispute, withdraw a breakdown and issue a certificate. Every route is tried by outsiders, by each side and by someone who has left. Another test finds no difference in an outsider's replies when a contract's stoppages, decisions, terms and seasons differ. Ids do give away how many rows other contracts have (NOTES.md).
 - **That captains can't get a logged breakdown paid.** They send every route that writes, in drawn orders, and the pay is checked. Everyone who mustn't withdraw a stoppage tries to, for every kind and status.
 - **Shutting someone out.** A member of staff adds accounts and takes tokens in drawn orders, and none of those tokens works after the three steps above.
 - **That a valid request is accepted.** Every decision is tried on every kind and status, and generated runs of requests look for a 500.
-- **Retries and races.** Every route that writes is sent twice under one key. A stoppage, a decision, an amendment, a closed season, a certificate and a contract are each saved once when a reply is lost, and a late retry doesn't undo what came after it. Decisions race with each other and with a change of post, and engineers race to issue certificates.
+- **Retries and races.** Every route that writes is sent twice under one key. A stoppage, a decision, an amendment, a closed season, a certificate and a contract are each saved once when a reply is lost, and a late retry doesn't undo what came after it. Decisions race with each other and with a change of post, and engineers race to issue certificates. `accept-pending` is retried too, and races with itself, a dispute, a withdrawal and a single acceptance, to see that it overturns and doubles none of them.
 - **Upgrading.** The server is started on rows such as an older build wrote.
-- **Quotas.** A script fills a contract to each one through the built program, with callers racing for the last places.
+- **Quotas.** A script fills a contract to each one through the built program, with callers racing for the last places. Another accepts a full contract's stoppages in one request, and 12,000 while others log and dispute.
