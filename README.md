@@ -164,7 +164,9 @@ A `through` that's before `starts_on`, or hasn't ended at the port, gets 400. Ot
 
 ### Proved
 
-These hold for any stoppages, terms and closed seasons, whenever a statement or a certificate is worked out:
+These hold for any stoppages, terms and closed seasons.
+
+In a statement:
 
 - Every minute of an accepted stoppage is in exactly one line, and no other minute is in any. Its cause and what it earns follow the terms in force in that minute.
 - The terms in force are those with the latest day that has begun, and of those the last recorded, in whatever order the rows were read.
@@ -174,11 +176,20 @@ These hold for any stoppages, terms and closed seasons, whenever a statement or 
 - Each deadline leaves exactly its extra minutes of digging time, and is no later than that takes. With no extra minutes it stays at the end of `due_on`, even in a closed season.
 - If all the disputed stoppages are accepted and nothing else changes, the award becomes exactly their `if_accepted`. The same goes for the pending ones.
 - The disputed and the pending lists have the ids of exactly the stoppages with that status.
-- A certificate's `to_date` and both of its `if_accepted` figures are the sum of what each minute before its end is worth, with deadlines as above. Accepting just the disputed or the pending stoppages that it lists gives that `if_accepted`.
+- `certified` is the sum of the certificates' nets, and with `uncertified` it adds up to the award.
+
+In the arithmetic behind a certificate:
+
+- `to_date` and both `if_accepted` figures are the sum of what each minute before the certificate's end is worth, with deadlines as above.
+- If its disputed stoppages are accepted and nothing else changes, `to_date` becomes exactly their `if_accepted`. The same goes for the pending ones.
 - Its `net` and all the earlier ones add up exactly to its `to_date`, whatever those covered or awarded.
-- Its `period` is what its own minutes are worth. Each earlier certificate whose minutes are worth something other than was billed has one correction, in order, for exactly the difference, and no other has any.
-- `certified` is the sum of the nets, and with `uncertified` it adds up to the award.
-- The table of allowed decisions never brings back a withdrawn stoppage. An accepted one or a pending breakdown has to be disputed before it can be withdrawn.
+- Its `period` is what its own minutes are worth.
+- An earlier certificate has a correction exactly when its minutes are now worth more or less than was billed for them. The correction is that difference. Each appears once, in order.
+
+In the table of allowed decisions:
+
+- A withdrawn stoppage never comes back.
+- An accepted stoppage or a pending breakdown has to be disputed before it can be withdrawn.
 
 **Where the proofs stop.** They don't cover:
 
@@ -186,7 +197,9 @@ These hold for any stoppages, terms and closed seasons, whenever a statement or 
 - when each of the port's days begins and ends, or which cause each kind of stoppage belongs to
 - which minute `completion_date` is taken from, though a minute's date is proved to be the last day that has begun
 - a line's `overlaps`, or anything about a listed stoppage but its id
-- a certificate's `rounding`, copying its figures into its reply, or saving what has been billed for the next one
+- what goes into a certificate's arithmetic: where its days end, when the work was first due, and what the earlier ones covered and billed
+- a certificate's `rounding`, or copying its figures and its lists of stoppages into the reply
+- whether the routes follow the table of decisions, or anything about `accept-pending`, which doesn't use that table
 - whether a statement is always returned, what's saved, or who may call
 
 ### Checked at run time
