@@ -1,9 +1,5 @@
 # Notes
 
-## Open questions about the spec
-
-- Should `accept-pending` say when it leaves out stoppages that the engineer logged as a captain? The ticket has it accept every pending one, but rule 5 forbids those. For now it accepts the rest and leaves those pending for another engineer. The reply doesn't mention them, and the draft still lists them.
-
 ## Rules that must always hold
 
 1. Every stopped minute is assigned to exactly one cause, by the terms that were in force in that minute.
@@ -36,6 +32,8 @@
 - A stoppage is logged once it's over, in whole minutes, and no earlier than the contract's first day. One that ends at 09:00 doesn't overlap one that starts then. A long one can be logged in pieces, and minutes that are logged twice count once.
 - A stoppage is never edited. To correct one, it's logged again, and the wrong one is withdrawn.
 - An engineer may accept a pending or disputed stoppage, and dispute a pending or accepted one, with no time limit. Any other decision gets 409.
+- `accept-pending` doesn't say that it left out the stoppages that the engineer logged as a captain. The draft still lists them as pending.
+- Disputing a stoppage doesn't dispute another that covers the same minutes. So a certificate can list hours as disputed, and pay for them through the other.
 - A `last_id` of null gets 400, so a client that found no id doesn't accept everything. One of zero or less accepts nothing, and one that doesn't fit in 64 bits gets 400.
 - If `accept-pending` keeps conflicting with other writes, then writes on every contract wait for it, each for up to 15 s. Reads don't wait. If it still can't finish, it gets 503 and accepts nothing.
 - Any of a contract's captains may withdraw a passing ship or rough water that's pending or disputed. An engineer may withdraw a breakdown that's disputed. In any other status they get 409. Anyone else who can see the stoppage gets 403, whatever its status. Withdrawing is final.
