@@ -2,12 +2,12 @@
 import keys
 import tasks
 import server/scenarios { Call, Reply, TestClient }
-import server/test_db
 import ./log_book { Status }
 import ./scenes { Job, add_job, add_person, admin, amendment_body, contract_body, season_body }
 import ./scenes {
   certificate_body, cutoff_body, stoppage_body, terms_body, test_keys, with_server, with_token,
 }
+import ./writes { for_each_write, saved_rows }
 
 with scenarios
 with Keys, keys.KeyChecks = test_keys()
@@ -204,65 +204,20 @@ test "a late retry gets the certificate as it was issued, unless its sender has 
   })
 }
 
-// Returns a valid call of any route that writes. A new route fails the test until it's added here.
-fn write_to(job: Job, method: Str, pattern: Str) -> Call {
-  (ship, seat) = (job.log_as("passing_ship", :pending), "{job.path}/seats/{job.captain.id}")
-  swell = stoppage_body("rough_water", "01-11T08:00", "01-11T09:00")
-  match (method, pattern.trim_prefix("/contracts/:contract/")) {
-    ("POST", "/accounts") => keyed(admin(), "/accounts", `{"name":"ann","role":"member"}`)
-    ("POST", "/accounts/:id/token") => keyed(admin(), "/accounts/{job.captain.id}/token")
-    ("POST", "/contracts") => keyed(admin(), "/contracts", contract_body())
-    ("PUT", "seats/:account") => keyed(admin(), seat, `{"post":"engineer"}`, method)
-    ("DELETE", "seats/:account") => keyed(admin(), seat, "", method)
-    ("POST", "terms") => amendment(job)
-    ("POST", "closed-seasons") => season(job)
-    ("POST", "closed-seasons/:id/cancel") =>
-      keyed(admin(), "{job.close("2027-04-01", "2027-06-30")}/cancel")
-    ("POST", "stoppages") => keyed(job.captain.client, "{job.path}/stoppages", swell)
-    ("POST", "stoppages/:id/accept") => decision(job, ship, :accepted)
-    ("POST", "stoppages/:id/dispute") => decision(job, ship, :disputed)
-    ("POST", "stoppages/:id/withdraw") => decision(job, ship, :withdrawn)
-    ("POST", "accept-pending") => bulk_acceptance(job)
-    ("POST", "certificates") => certificate(job)
-    else => panic("there's no call for {method} {pattern}")
-  }
-}
-
-// `ctid` is where a row is stored, which changes even if it's written again with the same values.
-fn saved_rows() -> List<List<Text?>> {
-  test_db.rows("""
-    select ctid::text, account::text from account
-    union all select ctid::text, contract::text from contract
-    union all select ctid::text, seat::text from seat
-    union all select ctid::text, terms::text from terms
-    union all select ctid::text, closed_season::text from closed_season
-    union all select ctid::text, stoppage::text from stoppage
-    union all select ctid::text, decision::text from decision
-    union all select ctid::text, certificate::text from certificate
-    order by 2, 1
-    """)
-}
-
 test "no route does a write twice under one key" {
-  with_server(() => {
-    writes = scenarios.served_routes().filter(((method, _)) => method != "GET")
-    expect not writes.is_empty()
-    for at, (method, pattern) in writes {
-      call = write_to(add_job("job {at}"), method, pattern)
-      before = saved_rows()
-      first = call.send()
-      after = saved_rows()
-      expect first.status() < 300 and after != before
+  with_server(() => for_each_write(write => {
+    call = keyed(write.by.client, write.path, write.body, write.method)
+    before = saved_rows()
+    first = call.send()
+    after = saved_rows()
+    expect first.status() < 300 and after != before
 
-      again = call.send()
-      expect saved_rows() == after
-      if first.body.contains(`"token"`) {
-        expect again.status() == 409 and again.text_at("code") == "already_done"
-      } else {
-        expect again.status() == first.status() and again.body == first.body
-      }
-
-      scenarios.move_clock(25h)  // The key is forgotten, so the next route can use it.
+    again = call.send()
+    expect saved_rows() == after
+    if first.body.contains(`"token"`) {
+      expect again.status() == 409 and again.text_at("code") == "already_done"
+    } else {
+      expect again.status() == first.status() and again.body == first.body
     }
-  })
+  }))
 }
