@@ -2,8 +2,9 @@ import json
 import keys
 import random
 import sim
-import server/scenarios { TestClient, anonymous, start }
-import ./scenes { account_body, add_person, admin, test_keys, with_server, with_token }
+import tasks
+import server/scenarios { TestClient, anonymous, start, wait }
+import ./scenes { Person, account_body, add_person, admin, test_keys, with_server, with_token }
 
 with scenarios
 with Keys, keys.KeyChecks = test_keys()
@@ -103,5 +104,59 @@ test "someone who is shut out has no token that works, whatever they did first" 
     }
 
     for client in held { expect client.get("/contracts").status() == 401 }
+  })
+}
+
+// Follows steps 2 and 3 of README.md's "Shutting someone out" until their final check passes.
+fn replace_every_token(owner: TestClient) {
+  loop {
+    listed = pages_of_accounts(owner)
+    tokens = listed
+      .flat_map(page => page.filter(id => id != 1))
+      .map(id => owner.post("/accounts/{id}/token", "").text_at("token"))
+    if pages_of_accounts(owner) == listed
+        and tokens.all(token => with_token("owner", token).get("/contracts").status() == 200) {
+      return
+    }
+  }
+}
+
+// Sends slow requests for tokens and spare accounts, each with the last token that Cy got. Returns
+// every token that Cy got.
+fn cling_on(cy: Person, seed: u64) -> List<TestClient> {
+  var rng = random.new(seed), held: List<TestClient> = [cy.client], id = cy.id
+  for _ in 0..5 {
+    client = held[held.size - 1].with_slow_body(Duration.from_ms(rng.below(1 << rng.below(13))))
+    if rng.below(3) == 0 {
+      added = client.post("/accounts", account_body("Spare", "staff"))
+      if added.status() == 201 { id = added.int_at("id") }
+    } else {
+      issued = client.post("/accounts/{id}/token", `{}`)
+      if issued.status() == 201 { held.push(with_token("Cy", issued.text_at("token"))) }
+    }
+  }
+
+  held
+}
+
+test "someone who is shut out has no token that works, however their requests are timed" (
+  seed: sim.Seed,
+) {
+  var rng = random.new(u64(seed))
+  seeds = List.filled_by(3, _ => u64(rng.below(1 << 32)))
+  begins_after = Duration.from_ms(rng.below(1 << rng.below(10)))
+  with_server(() => {
+    cy = add_person("Cy", "staff")
+    (held, _) = tasks.all(
+      () => tasks.map(seeds, one => cling_on(cy, one)),
+      () => {
+        wait(begins_after)
+        replace_every_token(admin())
+      },
+    )
+
+    for clients in held {
+      for client in clients { expect client.get("/contracts").status() == 401 }
+    }
   })
 }
