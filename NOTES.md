@@ -16,6 +16,8 @@
 12. Nothing is paid twice or lost: the `net` figures of certificates 1 to N add up exactly to what the days that they cover were worth when N was issued, however those days were divided.
 13. Every stoppage in a reply of `accept-pending` is accepted by just one new decision, and no other stoppage changes. A request that's refused changes nothing.
 14. `accept-pending` never overturns a dispute or a withdrawal, even one that's made at the same moment.
+15. Nothing that was sent with a token is saved after that token has been replaced. A write that's still arriving, or waiting its turn, gets 401.
+16. Once README.md's steps for shutting someone out have passed their final check, no token that the person holds or later receives works, however their requests were timed.
 
 ## Other rules
 
@@ -40,6 +42,7 @@
 - A breakdown that a captain withdrew, back when they could, stays withdrawn.
 - Staff are trusted completely. They can issue the token of any account but 1, and so log and accept a stoppage in other people's names. Terms and seasons don't say who entered them.
 - Accounts are never closed. Someone loses access when their token is replaced, and any other token that they've seen works until it's replaced too. A token that was issued for account 1, back when one could be, gets 401.
+- A read that had begun when its token was replaced may still be answered.
 - Contracts, amendments and closed seasons are entered by staff, and not by either side. Staff can't take a seat, and a person has one post on each contract.
 - A contract's dates are in its time zone. An amendment takes effect at the start of its day, and a closed season includes its first and its last day. Times in replies are UTC.
 - A day begins the first time that the port's clocks reach it, and lasts until the next one begins. Pay and extra time count real minutes, so a day when the clocks change may have 23 or 25 hours of them.

@@ -132,9 +132,11 @@ The withdrawal is final, and is listed among the stoppage's decisions under the 
 
 ## Shutting someone out
 
-1. If they knew `ADMIN_TOKEN`, change it, and restart every copy of the service.
+1. If they knew `ADMIN_TOKEN`, change it, and restart every copy of the service. Wait until the old processes have exited, since they finish the requests that they've begun.
 2. List the accounts with `GET /accounts`, following `next` to the end. Look for any that they added.
 3. Replace each token that they could have seen with `POST /accounts/:id/token`, starting with their own and the other staff's. Staff can issue anyone's token, so for someone on the staff that's every account but 1. Hand the new tokens only to those who should have them.
+
+Once a replacement is answered, nothing more is saved with the old token. A write that's still arriving, or waiting its turn, gets 401 and changes nothing. If one is already running in the database, the replacement waits for it, so it can be slow behind a large `accept-pending`. Send it again if it fails.
 
 Until their last staff token is replaced, they can still add accounts and issue tokens. So afterward, list the accounts again and try each new token. If there's a new account, or a token gets 401, go back to step 2.
 
@@ -225,7 +227,7 @@ Each statement also checks that the contract has terms and that its minutes and 
 - **Which stoppages `accept-pending` takes,** and that each gets one decision while no other changes. The same drawn contracts are accepted a day at a time, with stoppages on both sides of each midnight and a drawn `last_id`, and compared with that model. Refused requests are checked to leave every stoppage and decision as it was.
 - **Who may call each route,** including that only captains log, and only engineers accept, dispute, withdraw a breakdown and issue a certificate. Every route is tried by outsiders, by each side and by someone who has left. Another test finds no difference in an outsider's replies when a contract's stoppages, decisions, terms and seasons differ. Ids do give away how many rows other contracts have (NOTES.md).
 - **That captains can't get a logged breakdown paid.** They send every route that writes, in drawn orders, and the pay is checked. Everyone who mustn't withdraw a stoppage tries to, for every kind and status.
-- **Shutting someone out.** A member of staff adds accounts and takes tokens in drawn orders, and none of those tokens works after the three steps above.
+- **Shutting someone out.** A member of staff adds accounts and takes tokens in drawn orders, and none of those tokens works after the three steps above. They also send slow requests, at drawn times, while steps 2 and 3 are under way. Every route that writes has its token replaced while its body is arriving, and while it waits in the database.
 - **That a valid request is accepted.** Every decision is tried on every kind and status, and generated runs of requests look for a 500.
 - **Retries and races.** Every route that writes is sent twice under one key. A stoppage, a decision, an amendment, a closed season, a certificate and a contract are each saved once when a reply is lost, and a late retry doesn't undo what came after it. Decisions race with each other and with a change of post, and engineers race to issue certificates. `accept-pending` is retried too, and races with itself, a dispute, a withdrawal and a single acceptance, to see that it overturns and doubles none of them.
 - **Upgrading.** The server is started on rows such as an older build wrote.

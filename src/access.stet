@@ -7,7 +7,7 @@ import keys
 import sql { Row }
 import server/auth
 import server/db { Tx }
-import server/http { MaybeStaff, SignedIn, Staff }
+import server/http { MaybeStaff, Staff }
 import server/row_ids { Id }
 import server/tables
 import server/verbs
@@ -23,27 +23,109 @@ pub Role is Row
 // The first migration adds this account, which is staff.
 pub const admin_id = 1
 
+// Who sent a request, and the stored token that they sent. ADMIN_TOKEN isn't one of those.
+pub type Bearer { account: Int, token_hash: [u8; 32]? }
+
+fn Bearer.account_id(self) -> Text { "{@account}" }
+
 data TokenOwner is Row { id: Int, role: Role }
 
 // The admin's token is a setting, and the database refuses to store one for that account. Every
 // other is stored, as its hash.
-pub fn sign_in(request: http.SignInRequest, admin_token: keys.Key) -> auth.SignIn<Text> {
+pub fn sign_in(request: http.SignInRequest, admin_token: keys.Key) -> auth.SignIn<Bearer> {
   proof = auth.verify_key("ADMIN_TOKEN", request.bearer(), admin_token) catch e {
     return auth.key_unavailable(e)
   }
 
   if proof is not none {
-    return auth.by_proof_lookup(proof, _ => :found("{admin_id}", Int(Role.staff)))
+    admin = Bearer { account: admin_id, token_hash: none }
+    return auth.by_proof_lookup_with_id(
+      proof,
+      _ => :found(admin, Int(Role.staff)),
+      Bearer.account_id,
+    )
   }
 
-  auth.by_hash(request.bearer(), hash => {
-    owner = Accounts.whole().find_by_token<TokenOwner>("token_hash", hash) else return :unknown
-    :found("{owner.id}", Int(owner.role))
-  })
+  auth.by_hash_with_id(request.bearer(), hash => {
+    owner = find_owner(hash) else return :unknown
+    :found(Bearer { account: owner.id, token_hash: hash }, Int(owner.role))
+  }, Bearer.account_id)
 }
 
-fn account_of(caller: SignedIn<Text>) -> Int {
-  caller.id.to_int() else panic("sign_in only gives out numbers as ids")
+fn find_owner(hash: [u8; 32]) -> TokenOwner? {
+  Accounts.whole().find_by_token<TokenOwner>("token_hash", hash)
+}
+
+// ## Tokens that are replaced during a write
+
+fn token_replaced() -> error.Error { error.new(401, "this token has been replaced") }
+
+// The key of a lock that an account's writes share, and that replacing its token takes alone. It's
+// granted in order. A lock on the row isn't, so a run of writes could put the replacement off.
+fn token_lock(account: Int) -> sql.Fragment<Bearer> {
+  "hashtextextended(current_schema() || '.token', {account})"
+}
+
+// `sign_in` runs when a request's headers arrive, which may be long before its write. So a write
+// looks its token up again, and keeps that from being replaced until it has committed.
+fn hold_token(edit tx: Tx, bearer: Bearer) {
+  hash = bearer.token_hash else return
+
+  // `change_then` also admits its caller in a snapshot, to reply once the write has been saved.
+  if tx.one<Text>("select current_setting('transaction_read_only')") == "on" { return }
+
+  // A plain read would miss a replacement that was saved after this transaction began.
+  _ = tx.one<Int>("select 1 from pg_advisory_xact_lock_shared({token_lock(bearer.account)})")
+  _ = tx.one<Int>("select id from {Accounts.rows()} where token_hash = {hash} for share")
+    else fail token_replaced()
+}
+
+// Waits for the writes that hold the account's token, and makes later ones wait for this one.
+pub fn account_to_replace_token(
+  edit tx: Tx,
+  _: StaffWriter,
+  id: Int,
+) -> sql.Writable<Accounts, sql.Everyone> {
+  _ = tx.one<Int>("select 1 from pg_advisory_xact_lock({token_lock(id)})")
+  Accounts.rows().where("id = {id}")
+}
+
+// The usual order of refusals, except that a write whose token has been replaced always gets 401.
+// The library would give 503 to one that had waited for over 3 s, and 409 to a repeat.
+pub data Refusals {}
+
+pub Refusals is http.Order<Bearer> {
+  fn answer(
+    self,
+    edit arrived: http.Arrived<Bearer>,
+    steps: http.OrderSteps<Bearer>,
+  ) -> http.Response {
+    arrived.require_path()
+    route = arrived.require_route()
+    bearer = if route.writes { arrived.caller() } else { none }
+    arrived.run(steps, route) catch e {
+      if e.cause is :not_started | :already_done
+          and bearer?.token_hash is some(hash)
+          and find_owner(hash) is none {
+        fail token_replaced()
+      }
+
+      fail e
+    }
+  }
+}
+
+// ## What each caller may do
+
+// Staff, writing something that isn't under a contract's path.
+pub check StaffWriter {}
+
+pub StaffWriter is verbs.Caller<Bearer> {
+  checks = ["staff"]
+  fn admit(take by: Staff<Bearer>, _: (), edit tx: Tx) -> StaffWriter {
+    hold_token(edit tx, by.id)
+    StaffWriter {}
+  }
 }
 
 // What someone does on one contract. A captain speaks for the contractor, and an engineer for the
@@ -58,30 +140,35 @@ data InContract { contract: Int }
 // else it doesn't exist.
 pub check Reader { pub readonly contract: Int, pub readonly account: Int, post: Post? }
 
-pub Reader is verbs.Caller<Text> {
+pub Reader is verbs.Caller<Bearer> {
   checks = ["on the contract"]
   may_write = false
-  fn admit(take by: MaybeStaff<Text>, given: InContract, edit tx: Tx) -> Reader {
+  fn admit(take by: MaybeStaff<Bearer>, given: InContract, edit tx: Tx) -> Reader {
     admit_reader(edit tx, by, given.contract)
   }
 }
 
-fn admit_reader(edit tx: Tx, user: MaybeStaff<Text>, id: Int) -> Reader {
+fn admit_reader(edit tx: Tx, user: MaybeStaff<Bearer>, id: Int) -> Reader {
   contract = error.found(tx.one<Int>("select id from {visible_contracts(user)} where id = {id}"))
-  account = account_of(user.caller)
+  account = user.caller.id.account
   post = tx.one<Post>(
     "select post from {Seats.rows()} where contract_id = {contract} and account_id = {account}"
   )
   Reader { contract, account, post }
 }
 
+fn admit_writer(edit tx: Tx, user: MaybeStaff<Bearer>, id: Int) -> Reader {
+  hold_token(edit tx, user.caller.id)
+  admit_reader(edit tx, user, id)
+}
+
 // Staff, who keep the record of what both sides agreed to, acting on the contract in the path.
 pub check Registrar { pub readonly reader: Reader }
 
-pub Registrar is verbs.Caller<Text> {
+pub Registrar is verbs.Caller<Bearer> {
   checks = ["on the contract", "staff"]
-  fn admit(take by: MaybeStaff<Text>, given: InContract, edit tx: Tx) -> Registrar {
-    reader = admit_reader(edit tx, by, given.contract)
+  fn admit(take by: MaybeStaff<Bearer>, given: InContract, edit tx: Tx) -> Registrar {
+    reader = admit_writer(edit tx, by, given.contract)
     if by.staff is none { fail error.forbidden("only staff may do that") }
     Registrar { reader }
   }
@@ -90,10 +177,10 @@ pub Registrar is verbs.Caller<Text> {
 // A captain on the contract in the path.
 pub check Captain { pub readonly reader: Reader }
 
-pub Captain is verbs.Caller<Text> {
+pub Captain is verbs.Caller<Bearer> {
   checks = ["on the contract", "captain"]
-  fn admit(take by: MaybeStaff<Text>, given: InContract, edit tx: Tx) -> Captain {
-    reader = admit_reader(edit tx, by, given.contract)
+  fn admit(take by: MaybeStaff<Bearer>, given: InContract, edit tx: Tx) -> Captain {
+    reader = admit_writer(edit tx, by, given.contract)
     if reader.post != :captain { fail error.forbidden("only a captain may do that") }
     Captain { reader }
   }
@@ -102,10 +189,10 @@ pub Captain is verbs.Caller<Text> {
 // An engineer on the contract in the path.
 pub check Engineer { pub readonly reader: Reader }
 
-pub Engineer is verbs.Caller<Text> {
+pub Engineer is verbs.Caller<Bearer> {
   checks = ["on the contract", "engineer"]
-  fn admit(take by: MaybeStaff<Text>, given: InContract, edit tx: Tx) -> Engineer {
-    reader = admit_reader(edit tx, by, given.contract)
+  fn admit(take by: MaybeStaff<Bearer>, given: InContract, edit tx: Tx) -> Engineer {
+    reader = admit_writer(edit tx, by, given.contract)
     if reader.post != :engineer { fail error.forbidden("only an engineer may do that") }
     Engineer { reader }
   }
@@ -124,10 +211,10 @@ data Logged is Row { id: Int, kind: Kind, logged_by: Int }
 // Someone whose job it is to withdraw the stoppage in the path, whatever its status.
 pub check Withdrawer { pub readonly reader: Reader, pub readonly stoppage: Int }
 
-pub Withdrawer is verbs.Caller<Text> {
+pub Withdrawer is verbs.Caller<Bearer> {
   checks = ["on the contract", "may withdraw the stoppage"]
-  fn admit(take by: MaybeStaff<Text>, given: AtStoppage, edit tx: Tx) -> Withdrawer {
-    reader = admit_reader(edit tx, by, given.contract)
+  fn admit(take by: MaybeStaff<Bearer>, given: AtStoppage, edit tx: Tx) -> Withdrawer {
+    reader = admit_writer(edit tx, by, given.contract)
     post = reader.post else fail error.forbidden("only a captain or an engineer may do that")
     logged = error.found(tx.find<Logged>(stoppages(reader), given.id))
     if not may_withdraw(post, logged.kind, logged.logged_by == reader.account) {
@@ -147,7 +234,9 @@ pub type Accounts {}
 
 Accounts is tables.Shared { name = "account" }
 
-pub fn accounts_for_staff(_: Staff<Text>) -> sql.Writable<Accounts, sql.Everyone> {
+pub fn accounts(_: Staff<Bearer>) -> sql.Rows<Accounts> { Accounts.rows().read_only() }
+
+pub fn accounts_for_staff(_: StaffWriter) -> sql.Writable<Accounts, sql.Everyone> {
   Accounts.rows()
 }
 
@@ -159,13 +248,13 @@ pub Contracts is row_ids.Table {
   fn column() -> row_ids.Column { Contracts.whole().ids_in("id") }
 }
 
-pub fn contracts_for_staff(_: Staff<Text>) -> sql.Writable<Contracts, sql.Everyone> {
+pub fn contracts_for_staff(_: StaffWriter) -> sql.Writable<Contracts, sql.Everyone> {
   Contracts.rows()
 }
 
-pub fn visible_contracts(user: MaybeStaff<Text>) -> sql.Rows<Contracts> {
+pub fn visible_contracts(user: MaybeStaff<Bearer>) -> sql.Rows<Contracts> {
   if user.staff is not none { return Contracts.rows().read_only() }
-  account = account_of(user.caller)
+  account = user.caller.id.account
   Contracts.rows()
     .where("id in (select seat.contract_id from {Seats.rows()} where seat.account_id = {account})")
     .read_only()
@@ -260,7 +349,7 @@ pub fn versions_to_add(registrar: Registrar) -> sql.Writable<Versions, sql.Every
 }
 
 // For a new contract's first terms.
-pub fn versions_for_staff(_: Staff<Text>) -> sql.Writable<Versions, sql.Everyone> {
+pub fn versions_for_staff(_: StaffWriter) -> sql.Writable<Versions, sql.Everyone> {
   Versions.rows()
 }
 

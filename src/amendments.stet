@@ -7,12 +7,12 @@ import server/http { Created }
 import server/row
 import server/row_ids { Id }
 import server/verbs { Verbs }
-import ./access { Contracts, Reader, Registrar, Versions }
+import ./access { Bearer, Contracts, Reader, Registrar, Versions }
 import ./calendar { Day }
 import ./contracts
 import ./terms { Terms }
 
-pub fn add_routes(edit router: http.Router<Text>) {
+pub fn add_routes(edit router: http.Router<Bearer>) {
   router.change("POST /contracts/:contract/terms", amend)
   router.query("GET /contracts/:contract/terms", load_all)
 }

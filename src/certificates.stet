@@ -8,7 +8,7 @@ import server/db { Page, Tx }
 import server/http { Noted }
 import server/owned
 import server/verbs { Verbs }
-import ./access { Engineer, Reader }
+import ./access { Bearer, Engineer, Reader }
 import ./calendar { Day, day_after, minute_at }
 import ./contracts { Contract }
 import ./figures { Figures }
@@ -17,7 +17,7 @@ import ./terms { Money }
 import ./timeline { Record }
 import ./valuation { Earlier, value }
 
-pub fn add_routes(edit router: http.Router<Text>) {
+pub fn add_routes(edit router: http.Router<Bearer>) {
   // A certificate is worked out inside its transaction, which for the largest contract comes close
   // to the usual limit. It can be too large to keep with its idempotency key, so a repeat reads it.
   router.with(http.Options { cpu: 2s }, group => {

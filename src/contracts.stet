@@ -3,17 +3,17 @@ import error
 import json { Json }
 import sql { Row }
 import server/db { Page, Tx }
-import server/http { Created, MaybeStaff, Staff }
+import server/http { Created, MaybeStaff }
 import server/owned
 import server/row
 import server/row_ids { Id }
 import server/verbs { Verbs }
-import ./access { Contracts, Reader }
+import ./access { Bearer, Contracts, Reader, StaffWriter }
 import ./amendments
 import ./calendar { Calendar, Day, ZoneName }
 import ./terms { Terms }
 
-pub fn add_routes(edit router: http.Router<Text>) {
+pub fn add_routes(edit router: http.Router<Bearer>) {
   router.change("POST /contracts", add_contract)
   router.read("GET /contracts", list_contracts)
   router.query("GET /contracts/:contract", load)
@@ -45,7 +45,7 @@ data NewContract is Json {
   terms: Terms,
 }
 
-fn add_contract(staff: Staff<Text>, edit tx: Tx, new: NewContract) -> Created<Contract> {
+fn add_contract(staff: StaffWriter, edit tx: Tx, new: NewContract) -> Created<Contract> {
   error.check(new.starts_on <= new.due_on, "due_on is before starts_on", code: "out_of_order")
   contract = row.required(tx.execute_one<Contract>("""
     insert into {access.contracts_for_staff(staff)} (name, currency, time_zone, starts_on, due_on)
@@ -58,7 +58,7 @@ fn add_contract(staff: Staff<Text>, edit tx: Tx, new: NewContract) -> Created<Co
   Created(contract)
 }
 
-fn list_contracts(user: MaybeStaff<Text>, paging: owned.Wanted<100>) -> Page<Contract> {
+fn list_contracts(user: MaybeStaff<Bearer>, paging: owned.Wanted<100>) -> Page<Contract> {
   db.page<Contract>(access.visible_contracts(user), "id", paging.page())
 }
 

@@ -7,13 +7,13 @@ import server/db { Page, Tx }
 import server/http
 import server/owned
 import server/verbs { Verbs }
-import ./access { Engineer, Reader, Stoppages, Withdrawer }
+import ./access { Bearer, Engineer, Reader, Stoppages, Withdrawer }
 import ./calendar { Day, day_after }
 import ./contracts
 import ./log_book { Status, may_become }
 import ./stoppages { Stoppage }
 
-pub fn add_routes(edit router: http.Router<Text>) {
+pub fn add_routes(edit router: http.Router<Bearer>) {
   router.change("POST /contracts/:contract/stoppages/:id/accept", accept)
   router.change("POST /contracts/:contract/stoppages/:id/dispute", dispute)
   router.change("POST /contracts/:contract/stoppages/:id/withdraw", withdraw)

@@ -8,7 +8,7 @@ import system
 import server/config
 import server/db { Db, Tx }
 import server/http
-import ./access { Role }
+import ./access { Bearer, Role }
 import ./accounts
 import ./amendments
 import ./certificates
@@ -20,7 +20,7 @@ import ./seats
 import ./statement
 import ./stoppages
 
-fn add_routes(edit router: http.Router<Text>) {
+fn add_routes(edit router: http.Router<Bearer>) {
   accounts.add_routes(edit router)
   contracts.add_routes(edit router)
   seats.add_routes(edit router)
@@ -68,6 +68,7 @@ pub fn main() {
         request => access.sign_in(request, admin_token),
         http.json_errors,
         add_routes,
+        order: access.Refusals {},
       )
     }
   })

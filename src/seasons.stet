@@ -7,10 +7,10 @@ import server/http { Created }
 import server/row
 import server/row_ids { Id }
 import server/verbs { Verbs }
-import ./access { Reader, Registrar, Seasons }
+import ./access { Bearer, Reader, Registrar, Seasons }
 import ./calendar { Day }
 
-pub fn add_routes(edit router: http.Router<Text>) {
+pub fn add_routes(edit router: http.Router<Bearer>) {
   router.change("POST /contracts/:contract/closed-seasons", add_season)
   router.change("POST /contracts/:contract/closed-seasons/:id/cancel", cancel)
   router.query("GET /contracts/:contract/closed-seasons", load_all)

@@ -5,9 +5,9 @@ import server/db { Page, Tx }
 import server/http
 import server/owned
 import server/verbs { Verbs }
-import ./access { Post, Reader, Registrar }
+import ./access { Bearer, Post, Reader, Registrar }
 
-pub fn add_routes(edit router: http.Router<Text>) {
+pub fn add_routes(edit router: http.Router<Bearer>) {
   router.query("GET /contracts/:contract/seats", list_seats)
   router.change("PUT /contracts/:contract/seats/:account", give_seat)
   router.change("DELETE /contracts/:contract/seats/:account", remove_seat)

@@ -4,7 +4,7 @@ import time { Date, Timestamp }
 import server/db { Tx }
 import server/http
 import server/verbs { Verbs }
-import ./access { Reader }
+import ./access { Bearer, Reader }
 import ./amendments
 import ./award { Award, SetAside, assigned_to, length, settle }
 import ./calendar { Calendar, instant }
@@ -19,7 +19,7 @@ import ./stoppages
 import ./terms { Cause, Money }
 import ./timeline { Line, Record }
 
-pub fn add_routes(edit router: http.Router<Text>) {
+pub fn add_routes(edit router: http.Router<Bearer>) {
   router.read("GET /contracts/:contract/statement", show_statement)
 }
 

@@ -9,13 +9,13 @@ import server/owned
 import server/row
 import server/row_ids { Id }
 import server/verbs { Verbs }
-import ./access { Captain, Reader, Stoppages }
+import ./access { Bearer, Captain, Reader, Stoppages }
 import ./calendar { Instant, minute_at }
 import ./contracts
 import ./log_book { Entry, Kind, Status }
 import ./minutes { Span }
 
-pub fn add_routes(edit router: http.Router<Text>) {
+pub fn add_routes(edit router: http.Router<Bearer>) {
   router.change("POST /contracts/:contract/stoppages", log_stoppage)
   router.query("GET /contracts/:contract/stoppages", list_stoppages)
   router.query("GET /contracts/:contract/stoppages/:id", load)
