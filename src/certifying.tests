@@ -1,0 +1,49 @@
+// An engineer who follows README.md's "Certifying a month" never pays more than they saw.
+import json
+import keys
+import server/scenarios { Reply }
+import ./figures { Figures }
+import ./scenes { Job, add_job, test_keys, with_server }
+
+with scenarios
+with Keys, keys.KeyChecks = test_keys()
+
+const through: Str = "2027-01-31"
+
+fn read_draft(job: Job) -> Reply {
+  job.engineer.client.get("{job.path}/draft-certificate?through={through}")
+}
+
+fn pending_ids(draft: Reply) -> List<Int> {
+  List.filled_by(
+    draft.int_at("pending.stoppages.size"),
+    at => draft.int_at("pending.stoppages.{at}.id"),
+  )
+}
+
+fn figures_at(reply: Reply, path: Str) -> Figures { json.decode<Figures>(reply.json_at(path)) }
+
+// `seen` is what the engineer last read and agreed to.
+data Certified { seen: Figures, net: Figures }
+
+// Follows README.md's steps for a contract's first month, with nothing to dispute. `meanwhile` runs
+// after each read of the draft.
+fn certify_month(job: Job, meanwhile: fn()) -> Certified {
+  draft = read_draft(job)
+  meanwhile()
+  expect job.accept_pending(through, pending_ids(draft).max() else 0).status() == 200
+  Certified {
+    seen: figures_at(draft, "pending.if_accepted"),
+    net: figures_at(job.certify(through), "net"),
+  }
+}
+
+test "withdrawing the rough water over a ship doesn't get more certified than the engineer saw" {
+  with_server(() => {
+    job = add_job()
+    swell = job.log("rough_water", "01-10T08:00", "01-10T12:00")
+    _ = job.log("passing_ship", "01-10T08:00", "01-10T12:00")
+    certified = certify_month(job, () => { _ = job.withdraw(swell) })
+    expect certified.net.waiting_pay == certified.seen.waiting_pay
+  })
+}
