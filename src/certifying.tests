@@ -1,9 +1,11 @@
 // An engineer who follows README.md's "Certifying a month" never pays more than they saw.
 import json
 import keys
+import random
+import sim
 import server/scenarios { Reply }
 import ./figures { Figures }
-import ./scenes { Job, add_job, test_keys, with_server }
+import ./scenes { Job, add_job, terms_body, test_keys, with_server }
 
 with scenarios
 with Keys, keys.KeyChecks = test_keys()
@@ -45,5 +47,46 @@ test "withdrawing the rough water over a ship doesn't get more certified than th
     _ = job.log("passing_ship", "01-10T08:00", "01-10T12:00")
     certified = certify_month(job, () => { _ = job.withdraw(swell) })
     expect certified.net.waiting_pay == certified.seen.waiting_pay
+  })
+}
+
+// Most are ships and rough water, which captains can withdraw, and many overlap.
+fn log_drawn(job: Job, edit rng: random.Rng) -> Text {
+  kind = ["passing_ship", "rough_water", "passing_ship", "rough_water", "breakdown"][rng.below(5)]
+  from = rng.below(4)
+  job.log(kind, "01-10T0{from}:00", "01-10T0{from + 1 + rng.below(4)}:00")
+}
+
+test "whatever captains log and withdraw, no more is certified than the engineer saw" (
+  seed: sim.Seed,
+) {
+  var rng = random.new(u64(seed))
+  with_server(() => {
+    job = add_job()
+    var precedence: List<Str> = ["contractor", "weather", "port"]
+    rng.shuffle(edit precedence)
+    expect job.amend("2027-01-01", terms_body(precedence)).status() == 201
+
+    var stoppages = List<Text>()
+    for _ in 0..5 {
+      stoppage = log_drawn(job, edit rng)
+      match rng.below(5) {
+        0 => expect job.accept(stoppage).status() == 200
+        1 => expect job.dispute(stoppage).status() == 200
+        else => {}
+      }
+
+      stoppages.push(stoppage)
+    }
+
+    certified = certify_month(job, () => {
+      for _ in 0..rng.below(3) { stoppages.push(log_drawn(job, edit rng)) }
+      for stoppage in stoppages {
+        if rng.below(2) == 0 { expect job.withdraw(stoppage).status() is 200 | 403 | 409 }
+      }
+    })
+
+    expect certified.net.waiting_pay <= certified.seen.waiting_pay
+    expect certified.net.extra_minutes <= certified.seen.extra_minutes
   })
 }

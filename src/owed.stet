@@ -2,7 +2,7 @@
 import ./award { Award, is_sum_of }
 import ./deadline { later_gives_more, open_minutes }
 import ./figures { Figures }
-import ./log_book { Status }
+import ./log_book { Status, may_become }
 import ./minutes { covers }
 import ./terms { Cause, Terms }
 import ./timeline { Line, Record, account_for, is_broken_down, is_stopped_by }
@@ -204,5 +204,53 @@ proof fn accepting_agrees(
   if to > 0 {
     accepting_agrees(before, status, after, measure, until, to - 1)
     prove is_broken_down(before.entries, to - 1) == is_broken_down(after.entries, to - 1)
+  }
+}
+
+// ## Captains can't add to what was accepted
+
+// `after` is `before`, once captains have logged any stoppages and withdrawn any that they may.
+pub spec fn differs_by_captains(before: Record, after: Record) -> Bool {
+  after.schedule == before.schedule
+    and after.closed == before.closed
+    and (every entry in before.entries {
+      after.entries.has(entry)
+        or entry.kind != :breakdown and may_become(entry.kind, entry.status, :withdrawn)
+    })
+    and every entry in after.entries {
+      before.entries.has(entry) or entry.status is :pending | :withdrawn
+    }
+}
+
+pub proof fn earns_no_more(
+  shown: Figures,
+  given: Figures,
+  before: Record,
+  after: Record,
+  until: Int,
+) {
+  require differs_by_captains(before, after)
+  require is_worth(shown, before, [:accepted], 0, until),
+    is_worth(given, after, [:accepted], 0, until)
+  claim given.waiting_pay <= shown.waiting_pay and given.extra_minutes == shown.extra_minutes
+
+  worth_no_more(before, after, until)
+}
+
+proof fn worth_no_more(before: Record, after: Record, to: Int) {
+  require differs_by_captains(before, after)
+  decreases to
+  claim worth(after, [:accepted], :pay, 0, to) <= worth(before, [:accepted], :pay, 0, to)
+  claim worth(after, [:accepted], :extra_time, 0, to)
+    == worth(before, [:accepted], :extra_time, 0, to)
+
+  if to > 0 {
+    worth_no_more(before, after, to - 1)
+    prove every cause: Cause {
+      is_stopped_by(before.entries, [:accepted], cause, to - 1)
+        == is_stopped_by(after.entries, [:accepted], cause, to - 1)
+    }
+
+    prove if is_broken_down(before.entries, to - 1) { is_broken_down(after.entries, to - 1) }
   }
 }

@@ -2,7 +2,7 @@
 import ./award { Settlement, figures_of, settle }
 import ./figures { Figures, is_difference, is_total }
 import ./minutes { Minute }
-import ./owed { is_worth, sum_is_worth }
+import ./owed { differs_by_captains, earns_no_more, is_worth, sum_is_worth }
 import ./terms { Money }
 import ./timeline { Line, Record, account_for, cut }
 
@@ -47,6 +47,28 @@ pub fn value(record: Record, due: Minute, earlier: [Earlier], until: Minute) -> 
   corrected = Money.units(corrections.sum(it => it.change.waiting_pay.units))
   rounding = net.waiting_pay - period.waiting_pay - corrected
   Valuation { to_date, worth, period, corrections, rounding, net }
+}
+
+// Nothing that captains do between a draft and its certificate raises what that awards.
+pub proof fn captains_cant_raise_net(
+  before: Record,
+  after: Record,
+  due: Minute,
+  earlier: [Earlier],
+  until: Minute,
+) {
+  require differs_by_captains(before, after)
+  require every certificate in earlier { certificate.until <= until }
+  claim if value(before, due, earlier, until) returns draft
+      and value(after, due, earlier, until) returns issued {
+    issued.net.waiting_pay <= draft.net.waiting_pay
+      and issued.net.extra_minutes == draft.net.extra_minutes
+  }
+
+  if value(before, due, earlier, until) returns draft
+      and value(after, due, earlier, until) returns issued {
+    earns_no_more(draft.to_date.award.figures, issued.to_date.award.figures, before, after, until)
+  }
 }
 
 // Returns the figures for the minutes up to each of `ends`, from the one before it.
