@@ -18,6 +18,7 @@
 14. `accept-pending` never overturns a dispute or a withdrawal, even one that's made at the same moment.
 15. Nothing that was sent with a token is saved after that token has been replaced. A write that's still arriving, or waiting its turn, gets 401.
 16. Once README.md's steps for shutting someone out have passed their final check, no token that the person holds or later receives works, however their requests were timed.
+17. Nothing that captains do between a draft and its certificate raises the pay or the extra minutes in its `net`.
 
 ## Other rules
 

@@ -58,13 +58,14 @@ The statement's `award` is then:
  "deadline": "2026-07-01T10:30:00Z", "completion_date": "2026-07-01"}
 ```
 
-The engineer certifies January, whose `net` has those 4,200.00. Then another half hour of breakdown comes to light. The engineer accepts whatever is pending, and certifies February:
+The engineer certifies January, whose `net` has those 4,200.00. Then another half hour of breakdown comes to light. The engineer accepts whatever is pending, checks the draft, and certifies February:
 
 ```sh
 call $engineer POST $job/certificates '{"through": "2026-01-31"}'
 winch=$(call $captain POST $job/stoppages '{"kind": "breakdown", "note": "Winch",
   "starts_at": "2026-01-10T11:00:00-08:00", "ends_at": "2026-01-10T11:30:00-08:00"}' | jq .id)
 call $engineer POST $job/accept-pending "{\"through\": \"2026-02-28\", \"last_id\": $winch}"
+call $engineer GET "$job/draft-certificate?through=2026-02-28" | jq .net
 call $engineer POST $job/certificates '{"through": "2026-02-28"}' | jq '{number, corrections, net}'
 ```
 
@@ -111,7 +112,10 @@ A write that's sent again with the same `Idempotency-Key` header isn't done twic
 1. Read `GET …/draft-certificate?through=2026-01-31`, and note the highest id in its `pending` list.
 2. Dispute the stoppages that are wrong.
 3. Accept the rest with `POST …/accept-pending`, passing that id, as in `{"through": "2026-01-31", "last_id": 412}`.
-4. Issue the certificate with `POST …/certificates`.
+4. Read the draft again, and check its `net`. If that's wrong, dispute the stoppages behind it, and repeat this step.
+5. Issue the certificate with `POST …/certificates`.
+
+Don't skip step 4, since `last_id` only keeps out newer stoppages. A captain can still withdraw an older one, and that can raise the pay above the first draft's `if_accepted`. If rough water that earns no pay overlaps a ship, withdrawing it gives those minutes to the port. But nothing that captains do after step 4 raises the pay or the extra minutes in `net`. Another engineer's decisions still can, as can a change to the terms or the closed seasons.
 
 Step 3 accepts the pending stoppages that begin before the end of `through`, each one whole, even if it runs past then. It leaves alone those with an id above `last_id`, which needn't be a stoppage's. Without `last_id`, it also accepts what was logged after the draft was read. The reply lists the ids, lowest first, as in `{"accepted": [409, 410, 412]}`, and the list may be empty. Each gets its own decision under the engineer's account, and can be disputed later.
 
@@ -185,6 +189,7 @@ In the arithmetic behind a certificate:
 - `to_date` and both `if_accepted` figures are the sum of what each minute before the certificate's end is worth, with deadlines as above.
 - If its disputed stoppages are accepted and nothing else changes, `to_date` becomes exactly their `if_accepted`. The same goes for the pending ones.
 - Its `net` and all the earlier ones add up exactly to its `to_date`, whatever those covered or awarded.
+- If stoppages are logged, and ships or rough water are withdrawn as the table of decisions allows, and nothing else changes, the pay in its `net` doesn't rise and its extra minutes stay the same.
 - Its `period` is what its own minutes are worth.
 - An earlier certificate has a correction exactly when its minutes are now worth more or less than was billed for them. The correction is that difference. Each appears once, in order.
 
@@ -227,6 +232,7 @@ Each statement also checks that the contract has terms and that its minutes and 
 - **Which stoppages `accept-pending` takes,** and that each gets one decision while no other changes. The same drawn contracts are accepted a day at a time, with stoppages on both sides of each midnight and a drawn `last_id`, and compared with that model. Refused requests are checked to leave every stoppage and decision as it was.
 - **Who may call each route,** including that only captains log, and only engineers accept, dispute, withdraw a breakdown and issue a certificate. Every route is tried by outsiders, by each side and by someone who has left. Another test finds no difference in an outsider's replies when a contract's stoppages, decisions, terms and seasons differ. Ids do give away how many rows other contracts have (NOTES.md).
 - **That captains can't get a logged breakdown paid.** They send every route that writes, in drawn orders, and the pay is checked. Everyone who mustn't withdraw a stoppage tries to, for every kind and status.
+- **Certifying a month.** An engineer follows the five steps above while captains log and withdraw drawn stoppages, and no more is certified than they saw.
 - **Shutting someone out.** A member of staff adds accounts and takes tokens in drawn orders, and none of those tokens works after the three steps above. They also send slow requests, at drawn times, while steps 2 and 3 are under way. Every route that writes has its token replaced while its body is arriving, and while it waits in the database.
 - **That a valid request is accepted.** Every decision is tried on every kind and status, and generated runs of requests look for a 500.
 - **Retries and races.** Every route that writes is sent twice under one key. A stoppage, a decision, an amendment, a closed season, a certificate and a contract are each saved once when a reply is lost, and a late retry doesn't undo what came after it. Decisions race with each other and with a change of post, and engineers race to issue certificates. `accept-pending` is retried too, and races with itself, a dispute, a withdrawal and a single acceptance, to see that it overturns and doubles none of them.

@@ -34,10 +34,9 @@ fn certify_month(job: Job, meanwhile: fn()) -> Certified {
   draft = read_draft(job)
   meanwhile()
   expect job.accept_pending(through, pending_ids(draft).max() else 0).status() == 200
-  Certified {
-    seen: figures_at(draft, "pending.if_accepted"),
-    net: figures_at(job.certify(through), "net"),
-  }
+  seen = figures_at(read_draft(job), "net")
+  meanwhile()
+  Certified { seen, net: figures_at(job.certify(through), "net") }
 }
 
 test "withdrawing the rough water over a ship doesn't get more certified than the engineer saw" {
@@ -47,6 +46,29 @@ test "withdrawing the rough water over a ship doesn't get more certified than th
     _ = job.log("passing_ship", "01-10T08:00", "01-10T12:00")
     certified = certify_month(job, () => { _ = job.withdraw(swell) })
     expect certified.net.waiting_pay == certified.seen.waiting_pay
+  })
+}
+
+test "the second draft shows what a withdrawal added, and it stays out once it's disputed" {
+  with_server(() => {
+    job = add_job()
+    swell = job.log("rough_water", "01-10T08:00", "01-10T12:00")
+    ship = job.log("passing_ship", "01-10T08:00", "01-10T12:00")
+    first = read_draft(job)
+    expect figures_at(first, "pending.if_accepted").waiting_pay == 0
+
+    expect job.withdraw(swell).status() == 200
+    expect job.accept_pending(through, pending_ids(first).max()).int_at("accepted.size") == 1
+    raised = figures_at(read_draft(job), "net")
+    expect raised.waiting_pay == 4800 and raised.extra_minutes == 240
+
+    expect job.dispute(ship).status() == 200
+    checked = figures_at(read_draft(job), "net")
+    expect checked.waiting_pay == 0 and checked.extra_minutes == 0
+
+    expect job.withdraw(ship).status() == 200
+    _ = job.log("passing_ship", "01-10T08:00", "01-10T12:00")
+    expect figures_at(job.certify(through), "net") == checked
   })
 }
 
