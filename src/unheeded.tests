@@ -1,7 +1,8 @@
 // A write either heeds all that it's sent, or is refused and changes nothing.
 import keys
-import server/scenarios
-import ./scenes { add_job, admin, test_keys, with_server }
+import server/scenarios { anonymous }
+import ./scenes { add_job, add_person, admin, test_keys, with_server }
+import ./writes { Write, for_each_write, saved_rows }
 
 with scenarios
 with Keys, keys.KeyChecks = test_keys()
@@ -35,4 +36,48 @@ test "a write by staff that takes no body is refused if it's sent one" {
     expect not admin().get("{job.path}/closed-seasons").contains("canceled_at")
     expect admin().get(job.log_as("passing_ship", :pending)).int_at("logged_by") == ann
   })
+}
+
+// `spoiled` are forms of the write that each have something which its route has no use for.
+fn check_refused(write: Write, spoiled: [Write]) {
+  outsider = add_person("outsider")
+  before = saved_rows()
+  for bad in spoiled { expect bad.call().send().status() == 400 }
+
+  // Someone who may not use the route is told just that.
+  (captain, engineer) = (write.job.captain, write.job.engineer)
+  var others = [anonymous(), outsider.client, captain.client, engineer.client].filter(
+    client => client != write.by.client
+  )
+  if write.by == captain or write.by == engineer { others.push(admin()) }
+  for client in others {
+    refusal = client.call(write.method, write.path, write.body).status()
+    expect refusal is 401 | 403 | 404
+    expect client.call(write.method, spoiled[0].path, spoiled[0].body).status() == refusal
+  }
+
+  expect saved_rows() == before
+}
+
+// Returns the body once for each of its objects, with one more name in that object.
+fn with_stray_name(body: Str) -> List<Text> {
+  var bodies = List<Text>()
+  for at, byte in body.bytes {
+    if byte == '{' {
+      bodies.push(body[..at + 1] + `"minutes":120,` + body[at + 1..])
+    }
+  }
+
+  bodies
+}
+
+test "every route refuses a body that has something it wouldn't heed" {
+  with_server(() => for_each_write(write => {
+    var bodies: List<Text> = [`{"minutes":120}`, `{"":null}`, "[]", "null", "0", `""`, " ", "a=1"]
+    object: Text = if write.body.is_empty() { ` { } ` } else { write.body }
+    bodies.append(with_stray_name(write.body))
+    bodies.append([object + `{"minutes":120}`, "[{object}]", object.trim().trim_suffix(`}`)])
+    check_refused(write, bodies.map(body => Write { ..write, body }))
+    expect Write { ..write, body: object }.call().send().status() < 300
+  }))
 }
