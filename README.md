@@ -90,7 +90,8 @@ Send `Authorization: Bearer TOKEN`. `ADMIN_TOKEN` signs in as account 1, which i
 | `GET /accounts` | staff | None. It lists each account's `id`, `name` and `role` in order of id, and is paged like the lists below |
 | `POST /accounts/:id/token` | staff | None. The last token that it issued for the account stops working. For account 1 it gets 409 |
 | `POST /contracts` | staff | `name`, `currency`, `time_zone`, `starts_on`, `due_on`, `terms` |
-| `PUT …/seats/:account` | staff | A `post` of `captain` or `engineer`. `DELETE` removes the seat |
+| `PUT …/seats/:account` | staff | A `post` of `captain` or `engineer` |
+| `DELETE …/seats/:account` | staff | None |
 | `POST …/terms` | staff | `effective_on`, `terms` |
 | `POST …/closed-seasons` | staff | `name`, `first_day`, `last_day` |
 | `POST …/closed-seasons/:id/cancel` | staff | None |
@@ -104,6 +105,8 @@ Send `Authorization: Bearer TOKEN`. `ADMIN_TOKEN` signs in as account 1, which i
 | `GET …`, `…/terms`, `…/closed-seasons`, `…/stoppages/:id`, `…/statement` | | |
 | `GET /contracts`, `…/seats`, `…/stoppages`, `…/stoppages/:id/decisions`, `…/certificates` | | Paged: pass a reply's `next` as `?after=`. Stoppages also take `?status=` |
 | `GET /healthz` | anyone | |
+
+A write gets 400, and changes nothing, if its body has a name that isn't listed. Where no body is listed, anything but no body or `{}` gets 400. Someone who may not use the route still gets 401, 403 or 404.
 
 A write that's sent again with the same `Idempotency-Key` header isn't done twice. A token is only shown once, so a repeat of that request gets 409. If the reply was lost, ask again under a new key.
 
@@ -235,6 +238,7 @@ Each statement also checks that the contract has terms and that its minutes and 
 - **Certifying a month.** An engineer follows the five steps above while captains log and withdraw drawn stoppages, and no more is certified than they saw.
 - **Shutting someone out.** A member of staff adds accounts and takes tokens in drawn orders, and none of those tokens works after the three steps above. They also send slow requests, at drawn times, while steps 2 and 3 are under way. Every route that writes has its token replaced while its body is arriving, and while it waits in the database.
 - **That a valid request is accepted.** Every decision is tried on every kind and status, and generated runs of requests look for a 500.
+- **That a write ignores nothing.** Every route that writes is sent bodies with something that it has no use for, by someone who may use it and by those who may not.
 - **Retries and races.** Every route that writes is sent twice under one key. A stoppage, a decision, an amendment, a closed season, a certificate and a contract are each saved once when a reply is lost, and a late retry doesn't undo what came after it. Decisions race with each other and with a change of post, and engineers race to issue certificates. `accept-pending` is retried too, and races with itself, a dispute, a withdrawal and a single acceptance, to see that it overturns and doubles none of them.
 - **Upgrading.** The server is started on rows such as an older build wrote.
 - **Quotas.** A script fills a contract to each one through the built program, with callers racing for the last places. Another accepts a full contract's stoppages in one request, and 12,000 while others log and dispute.

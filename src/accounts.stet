@@ -9,6 +9,7 @@ import server/owned
 import server/row
 import server/verbs { Verbs }
 import ./access { Bearer, Role, StaffWriter }
+import ./no_body { NoBody }
 
 pub fn add_routes(edit router: http.Router<Bearer>) {
   router.change("POST /accounts", add_account)
@@ -37,7 +38,7 @@ fn list_accounts(staff: Staff<Bearer>, edit tx: Tx, paging: owned.Wanted<100>) -
 }
 
 // The account's last token stops working. `must_change` fails with 404 if no row matches.
-fn replace_token(staff: StaffWriter, edit tx: Tx, id: Int) -> http.Response {
+fn replace_token(staff: StaffWriter, edit tx: Tx, id: Int, _: NoBody) -> http.Response {
   if id == access.admin_id {
     fail error.conflict("this account signs in by ADMIN_TOKEN alone", code: "is_admin")
   }

@@ -11,6 +11,7 @@ import ./access { Bearer, Engineer, Reader, Stoppages, Withdrawer }
 import ./calendar { Day, day_after }
 import ./contracts
 import ./log_book { Status, may_become }
+import ./no_body { NoBody }
 import ./stoppages { Stoppage }
 
 pub fn add_routes(edit router: http.Router<Bearer>) {
@@ -26,7 +27,7 @@ pub fn add_routes(edit router: http.Router<Bearer>) {
   })
 }
 
-fn accept(engineer: Engineer, edit tx: Tx, id: Int) -> Stoppage {
+fn accept(engineer: Engineer, edit tx: Tx, id: Int, _: NoBody) -> Stoppage {
   decide(edit tx, engineer.reader, access.stoppages_to_review(engineer), id, :accepted)
 }
 
@@ -38,7 +39,7 @@ fn dispute(engineer: Engineer, edit tx: Tx, id: Int, objection: Objection) -> St
   decide(edit tx, engineer.reader, rows, id, :disputed, objection.reason)
 }
 
-fn withdraw(by: Withdrawer, edit tx: Tx) -> Stoppage {
+fn withdraw(by: Withdrawer, edit tx: Tx, _: NoBody) -> Stoppage {
   decide(edit tx, by.reader, access.stoppage_to_withdraw(by), by.stoppage, :withdrawn)
 }
 

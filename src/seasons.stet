@@ -9,6 +9,7 @@ import server/row_ids { Id }
 import server/verbs { Verbs }
 import ./access { Bearer, Reader, Registrar, Seasons }
 import ./calendar { Day }
+import ./no_body { NoBody }
 
 pub fn add_routes(edit router: http.Router<Bearer>) {
   router.change("POST /contracts/:contract/closed-seasons", add_season)
@@ -44,7 +45,7 @@ fn add_season(registrar: Registrar, edit tx: Tx, new: NewSeason) -> Created<Seas
     """)))
 }
 
-fn cancel(registrar: Registrar, edit tx: Tx, id: Int) -> Season {
+fn cancel(registrar: Registrar, edit tx: Tx, id: Int, _: NoBody) -> Season {
   error.found(tx.execute_one<Season>("""
     update {access.seasons_to_change(registrar)} set canceled_at = coalesce(canceled_at, now())
     where id = {id} returning *

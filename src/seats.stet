@@ -6,6 +6,7 @@ import server/http
 import server/owned
 import server/verbs { Verbs }
 import ./access { Bearer, Post, Reader, Registrar }
+import ./no_body { NoBody }
 
 pub fn add_routes(edit router: http.Router<Bearer>) {
   router.query("GET /contracts/:contract/seats", list_seats)
@@ -30,6 +31,6 @@ fn give_seat(registrar: Registrar, edit tx: Tx, account: Int, new: NewSeat) {
     """)
 }
 
-fn remove_seat(registrar: Registrar, edit tx: Tx, account: Int) {
+fn remove_seat(registrar: Registrar, edit tx: Tx, account: Int, _: NoBody) {
   tx.must_change("delete from {access.seats_to_change(registrar)} where account_id = {account}")
 }
