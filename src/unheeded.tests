@@ -1,7 +1,9 @@
 // A write either heeds all that it's sent, or is refused and changes nothing.
 import keys
 import server/scenarios { anonymous }
-import ./scenes { add_job, add_person, admin, test_keys, with_server }
+import ./scenes {
+  add_job, add_person, admin, certificate_body, cutoff_body, test_keys, with_server,
+}
 import ./writes { Write, for_each_write, saved_rows }
 
 with scenarios
@@ -35,6 +37,30 @@ test "a write by staff that takes no body is refused if it's sent one" {
 
     expect not admin().get("{job.path}/closed-seasons").contains("canceled_at")
     expect admin().get(job.log_as("passing_ship", :pending)).int_at("logged_by") == ann
+  })
+}
+
+test "last_id and draft are refused in a write's URL, and a read still takes a parameter" {
+  with_server(() => {
+    (job, outsider) = (add_job(), add_person("outsider"))
+    bo = job.engineer.client
+    ships = [10, 11, 12].map(day => job.log("passing_ship", "01-{day}T08:00", "01-{day}T12:00"))
+    ids = ships.map(ship => bo.get(ship).int_at("id"))
+    for (client, status) in [(bo, 400), (job.captain.client, 403), (outsider.client, 404)] {
+      path = "{job.path}/accept-pending?last_id={ids[0]}"
+      expect client.post(path, cutoff_body("2027-01-31")).status() == status
+    }
+
+    expect ships.all(ship => bo.get(ship).text_at("status") == "pending")
+    expect job.accept_pending("2027-01-31", ids[0]).json_at("accepted") == "[{ids[0]}]"
+
+    january = certificate_body("2027-01-31")
+    expect bo.post("{job.path}/certificates?draft=true", january).status() == 400
+    expect bo.get("{job.path}/certificates").int_at("items.size") == 0
+
+    pending = bo.get("{job.path}/stoppages?status=pending")
+    expect pending.int_at("items.size") == 2
+    expect pending.int_at("items.0.id") == ids[1] and pending.int_at("items.1.id") == ids[2]
   })
 }
 
