@@ -107,3 +107,11 @@ test "every route refuses a body that has something it wouldn't heed" {
     expect Write { ..write, body: object }.call().send().status() < 300
   }))
 }
+
+test "every route that writes refuses a parameter in its URL" {
+  with_server(() => for_each_write(write => {
+    queries = ["draft=true", "through=2027-01-31", "after=", "draft", "=1", "&a=1&a=2", "%zz"]
+    check_refused(write, queries.map(query => Write { ..write, path: "{write.path}?{query}" }))
+    expect Write { ..write, path: "{write.path}?" }.call().send().status() < 300
+  }))
+}
