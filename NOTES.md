@@ -19,7 +19,7 @@
 15. Nothing that was sent with a token is saved after that token has been replaced. A write that's still arriving, or waiting its turn, gets 401.
 16. Once README.md's steps for shutting someone out have passed their final check, no token that the person holds or later receives works, however their requests were timed.
 17. Nothing that captains do between a draft and its certificate raises the pay or the extra minutes in its `net`.
-18. A write either heeds all of its body, or is refused and changes nothing.
+18. A write either heeds all of its body and its URL, or is refused and changes nothing.
 
 ## Other rules
 

@@ -106,7 +106,7 @@ Send `Authorization: Bearer TOKEN`. `ADMIN_TOKEN` signs in as account 1, which i
 | `GET /contracts`, `…/seats`, `…/stoppages`, `…/stoppages/:id/decisions`, `…/certificates` | | Paged: pass a reply's `next` as `?after=`. Stoppages also take `?status=` |
 | `GET /healthz` | anyone | |
 
-A write gets 400, and changes nothing, if its body has a name that isn't listed. Where no body is listed, anything but no body or `{}` gets 400. Someone who may not use the route still gets 401, 403 or 404.
+A write gets 400, and changes nothing, if its URL has a parameter, or its body has a name that isn't listed. Where no body is listed, anything but no body or `{}` gets 400. Someone who may not use the route still gets 401, 403 or 404.
 
 A write that's sent again with the same `Idempotency-Key` header isn't done twice. A token is only shown once, so a repeat of that request gets 409. If the reply was lost, ask again under a new key.
 
@@ -238,7 +238,7 @@ Each statement also checks that the contract has terms and that its minutes and 
 - **Certifying a month.** An engineer follows the five steps above while captains log and withdraw drawn stoppages, and no more is certified than they saw.
 - **Shutting someone out.** A member of staff adds accounts and takes tokens in drawn orders, and none of those tokens works after the three steps above. They also send slow requests, at drawn times, while steps 2 and 3 are under way. Every route that writes has its token replaced while its body is arriving, and while it waits in the database.
 - **That a valid request is accepted.** Every decision is tried on every kind and status, and generated runs of requests look for a 500.
-- **That a write ignores nothing.** Every route that writes is sent bodies with something that it has no use for, by someone who may use it and by those who may not.
+- **That a write ignores nothing.** Every route that writes is sent URLs and bodies with something that it has no use for, by someone who may use it and by those who may not.
 - **Retries and races.** Every route that writes is sent twice under one key. A stoppage, a decision, an amendment, a closed season, a certificate and a contract are each saved once when a reply is lost, and a late retry doesn't undo what came after it. Decisions race with each other and with a change of post, and engineers race to issue certificates. `accept-pending` is retried too, and races with itself, a dispute, a withdrawal and a single acceptance, to see that it overturns and doubles none of them.
 - **Upgrading.** The server is started on rows such as an older build wrote.
 - **Quotas.** A script fills a contract to each one through the built program, with callers racing for the last places. Another accepts a full contract's stoppages in one request, and 12,000 while others log and dispute.

@@ -117,13 +117,27 @@ pub Refusals is http.Order<Bearer> {
 
 // ## What each caller may do
 
+// No write reads its query string, so whatever its sender meant by one would be ignored. A caller
+// checks this last, so that someone who may not use the route is told just that.
+fn refuse_query(request: http.Request) {
+  (_, query) = request.target().cut('?')
+  error.check(
+    (query else "").is_empty(),
+    "a write takes no parameters in its URL",
+    code: "has_query",
+  )
+}
+
+data Anywhere { request: http.Request }
+
 // Staff, writing something that isn't under a contract's path.
 pub check StaffWriter {}
 
 pub StaffWriter is verbs.Caller<Bearer> {
   checks = ["staff"]
-  fn admit(take by: Staff<Bearer>, _: (), edit tx: Tx) -> StaffWriter {
+  fn admit(take by: Staff<Bearer>, given: Anywhere, edit tx: Tx) -> StaffWriter {
     hold_token(edit tx, by.id)
+    refuse_query(given.request)
     StaffWriter {}
   }
 }
@@ -134,7 +148,7 @@ pub type Post = captain | engineer
 pub Post is Json
 pub Post is Row
 
-data InContract { contract: Int }
+data InContract { contract: Int, request: http.Request }
 
 // Someone who may read the contract in the path: its captains, its engineers, and staff. To anyone
 // else it doesn't exist.
@@ -170,6 +184,7 @@ pub Registrar is verbs.Caller<Bearer> {
   fn admit(take by: MaybeStaff<Bearer>, given: InContract, edit tx: Tx) -> Registrar {
     reader = admit_writer(edit tx, by, given.contract)
     if by.staff is none { fail error.forbidden("only staff may do that") }
+    refuse_query(given.request)
     Registrar { reader }
   }
 }
@@ -182,6 +197,7 @@ pub Captain is verbs.Caller<Bearer> {
   fn admit(take by: MaybeStaff<Bearer>, given: InContract, edit tx: Tx) -> Captain {
     reader = admit_writer(edit tx, by, given.contract)
     if reader.post != :captain { fail error.forbidden("only a captain may do that") }
+    refuse_query(given.request)
     Captain { reader }
   }
 }
@@ -194,6 +210,7 @@ pub Engineer is verbs.Caller<Bearer> {
   fn admit(take by: MaybeStaff<Bearer>, given: InContract, edit tx: Tx) -> Engineer {
     reader = admit_writer(edit tx, by, given.contract)
     if reader.post != :engineer { fail error.forbidden("only an engineer may do that") }
+    refuse_query(given.request)
     Engineer { reader }
   }
 }
@@ -205,7 +222,7 @@ table may_withdraw(post: Post, kind: Kind, is_their_own: Bool) -> Bool {
   _         | _                             | _     => false
 }
 
-data AtStoppage { contract: Int, id: Int }
+data AtStoppage { contract: Int, id: Int, request: http.Request }
 data Logged is Row { id: Int, kind: Kind, logged_by: Int }
 
 // Someone whose job it is to withdraw the stoppage in the path, whatever its status.
@@ -224,6 +241,7 @@ pub Withdrawer is verbs.Caller<Bearer> {
       })
     }
 
+    refuse_query(given.request)
     Withdrawer { reader, stoppage: logged.id }
   }
 }
