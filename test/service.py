@@ -48,7 +48,9 @@ def add_person(contract, post):
 
 
 def run_sql(statements):
-    subprocess.run(["psql", "-q", os.environ["DATABASE_URL"], "-c", statements], check=True)
+    """Returns the rows of the result, each as a line of text."""
+    command = ["psql", "-qAt", os.environ["DATABASE_URL"], "-c", statements]
+    return subprocess.check_output(command, text=True).splitlines()
 
 
 def with_server(check):
