@@ -242,3 +242,4 @@ Each statement also checks that the contract has terms and that its minutes and 
 - **Retries and races.** Every route that writes is sent twice under one key. A stoppage, a decision, an amendment, a closed season, a certificate and a contract are each saved once when a reply is lost, and a late retry doesn't undo what came after it. Decisions race with each other and with a change of post, and engineers race to issue certificates. `accept-pending` is retried too, and races with itself, a dispute, a withdrawal and a single acceptance, to see that it overturns and doubles none of them.
 - **Upgrading.** The server is started on rows such as an older build wrote.
 - **Quotas.** A script fills a contract to each one through the built program, with callers racing for the last places. Another accepts a full contract's stoppages in one request, and 12,000 while others log and dispute.
+- **That misleading statistics don't slow `accept-pending`.** A script accepts 30,000 with and without a stoppage that was argued over, and compares how much the database read. The rows that its rules read are also counted after drawn histories.

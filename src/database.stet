@@ -232,5 +232,26 @@ pub Migrations is db.Schema {
     ),
     db_rules.on_update("certificate_is_final", "certificate", "false"),
     db_rules.on_delete("certificate_is_kept", "certificate", "false"),
+
+    // Don't index decisions by `id` alone. Postgres may then look for a stoppage's last decision by
+    // walking back through everyone's, if its statistics say that one stoppage has most of them. So
+    // the key begins with the stoppage, and ids are kept unique by an index that no query matches.
+    db.step(
+      "index_decision_key",
+      "create unique index concurrently if not exists decision_key on decision (stoppage_id, id)",
+    ),
+    db.step(
+      "index_decision_id",
+      "create unique index concurrently if not exists decision_id_is_unique on decision ((id + 0))",
+    ),
+    db.step(
+      "key_decision_by_stoppage",
+      """
+        alter table decision
+          drop constraint decision_pkey,
+          add constraint decision_pkey primary key using index decision_key;
+        drop index decision_by_stoppage
+        """,
+    ),
   ]
 }

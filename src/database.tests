@@ -108,6 +108,20 @@ test "a withdrawal can't be slipped in behind a later decision" {
   })
 }
 
+test "two decisions can't have one id, even on different stoppages" {
+  with_server(() => {
+    job = add_job()
+    for status in [Status.accepted, :pending] { _ = job.log_as("passing_ship", status) }
+    expect breaks(
+      "decision_id_is_unique",
+      """
+        insert into decision (id, stoppage_id, status, decided_by)
+        values (1, 2, 'accepted', {job.engineer.id})
+        """,
+    )
+  })
+}
+
 test "a captain who becomes an engineer has no say on what they logged" {
   with_server(() => {
     job = add_job()
