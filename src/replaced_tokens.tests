@@ -137,7 +137,7 @@ test "later writes can't put off a replacement that's waiting for an earlier one
       lock_contracts,
       () => after(100ms, posting(cy, "/contracts", contract_body())),
       () => after(200ms, admin().new_request("POST", "/accounts/{cy.id}/token", "")),
-      () => after(300ms, posting(cy, "/accounts", account_body("Spare", "staff"))),
+      () => after(300ms, posting(cy, "/contracts", contract_body())),
     )
     expect later.status() == 401
   })
