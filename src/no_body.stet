@@ -5,8 +5,7 @@ import server/http
 
 data Empty is Json {}
 
-pub type NoBody = http.Body
-  where it.bytes.is_empty() or is_empty_object(it.bytes), "this route takes no body"
+pub type NoBody = http.Body where it.bytes.is_empty() or is_empty_object(it.bytes)
 
 fn is_empty_object(bytes: [u8]) -> Bool {
   _ = json.decode_strict<Empty>(bytes) catch _ { return false }
