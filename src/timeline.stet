@@ -132,6 +132,8 @@ pub fn assign(record: Record, counted: [Status], until: Minute) -> List<Line> {
     // The lines so far account for each minute before `from`, once.
     invariant from <= until and are_in_order(lines)
     invariant every line in lines { line.span.to <= from and follows_terms(line) }
+
+    // No stopped minute has been left out, and no other has been taken in.
     invariant every minute: Int {
       is_assigned(lines, minute) == (minute < from and is_stopped(record.entries, counted, minute))
     }
