@@ -128,9 +128,11 @@ Nobody accepts a stoppage that they logged. So if the engineer used to be a capt
 
 Accepting 3,000 takes about a second, and a full contract's 50,000 about 15. Other writes may have to wait meanwhile.
 
-## Correcting a breakdown
+## Correcting a stoppage
 
-A breakdown stops waiting pay from when it's logged, and a captain can't take it back. If one is wrong:
+A stoppage is never edited. To correct a passing ship or rough water, the captain logs the right one and withdraws the wrong one, which the engineer has to dispute first if it was accepted.
+
+A breakdown stops waiting pay from when it's logged, even while it's pending or disputed, and a captain can't take it back. If one is wrong:
 
 1. The captain logs the right one.
 2. The engineer disputes the wrong one, and then withdraws it. Until then, both stop pay.
@@ -150,7 +152,7 @@ Until their last staff token is replaced, they can still add accounts and issue 
 ## The statement
 
 - A breakdown is the contractor's, a passing ship is the port's, and rough water is the weather's. Where accepted stoppages overlap, the minute goes to the cause that's first in the `precedence` of the terms then in force.
-- The terms give the port's and the weather's minutes an hourly rate, and say whether they earn extra time. A minute earns no pay while the vessel is broken down, whoever it goes to, and earns nothing in a closed season.
+- The terms give the port's and the weather's minutes an hourly rate, and say whether they earn extra time. The contractor's own minutes earn nothing. A minute earns no pay while the vessel is broken down, whoever it goes to, and earns nothing in a closed season.
 - `lines` shows each run of minutes with its `cause`, the other causes that it `overlaps`, its terms, and what it earned. `award` adds them up, and rounds pay once, with half a cent going up.
 - The work is first due at the end of `due_on`. The `deadline` moves on from there by the extra minutes, skipping closed seasons. `completion_date` is the port's day that has the last minute before it.
 - `disputed` and `pending` each list their `stoppages`, which aren't in `lines`. Their `if_accepted` is what the whole award would be if those were accepted too. That can be less than `award`, when their cause comes first and earns less.
@@ -167,7 +169,7 @@ A certificate is worked out from the record as it stands at the moment of issue,
 - `net` is what it awards: its `to_date` less the last certificate's. Negative pay is owed back to the port, and negative minutes are taken back. `rounding` is the pay in `net`, less that in `period` and `corrections`.
 - `disputed` and `pending` list the stoppages that begin before the end of `through`, whole. Each `if_accepted` is what `to_date` would be.
 
-A `through` that's before `starts_on`, or hasn't ended at the port, gets 400. Otherwise, one that's already certified gets 409, as does a contract's 1,001st certificate. A draft shows what issuing would give now, without `issued_by` and `issued_at`, and saves nothing. The list has each certificate's `number`, `from`, `through` and `net`.
+A `through` that's before `starts_on`, or hasn't ended at the port, gets 400. Otherwise, one that's already certified gets 409, as does a contract's 1,001st certificate. A draft shows what issuing would give now, without `issued_by` and `issued_at`. It saves and reserves nothing, so if the record changes, the certificate differs from it. The list has each certificate's `number`, `from`, `through` and `net`.
 
 ## What's checked
 
