@@ -12,20 +12,6 @@ import ./scenes { test_keys, with_server }
 with scenarios
 with Keys, keys.KeyChecks = test_keys()
 
-fn add_job_of_2026() -> Job {
-  add_job_from(contract_body("north", "America/Los_Angeles").replace("2027", "2026"))
-}
-
-// `from` and `to` are Los Angeles winter times in 2026. Returns the new stoppage's path.
-fn log(job: Job, kind: Str, from: Str, to: Str) -> Text {
-  body = json.object()
-    .put("kind", kind)
-    .put("starts_at", "2026-{from}:00-08:00")
-    .put("ends_at", "2026-{to}:00-08:00")
-  logged = job.captain.client.post("{job.path}/stoppages", body.finish())
-  "{job.path}/stoppages/{logged.int_at("id")}"
-}
-
 fn id_of(stoppage: Str) -> Int { admin().get(stoppage).int_at("id") }
 
 fn status_of(stoppage: Str) -> Text { admin().get(stoppage).text_at("status") }
@@ -66,14 +52,14 @@ fn add_march_ships(job: Job) -> List<Int> {
 test "two months are accepted and certified, and then late stoppages and a busy month" {
   set_time_limit(120s)
   with_server(() => {
-    job = add_job_of_2026()
-    a = log(job, "passing_ship", "01-10T08:00", "01-10T12:00")
-    b = log(job, "breakdown", "01-10T09:00", "01-10T09:30")
-    c = log(job, "rough_water", "01-15T06:00", "01-15T08:00")
-    d = log(job, "passing_ship", "01-20T08:00", "01-20T09:00")
-    e = log(job, "passing_ship", "01-21T08:00", "01-21T09:00")
-    f = log(job, "passing_ship", "01-31T23:00", "02-01T02:00")
-    g = log(job, "rough_water", "02-01T00:00", "02-01T01:00")
+    job = add_job(time_zone: "America/Los_Angeles", year: 2026)
+    a = job.log("passing_ship", "01-10T08:00-08:00", "01-10T12:00-08:00")
+    b = job.log("breakdown", "01-10T09:00-08:00", "01-10T09:30-08:00")
+    c = job.log("rough_water", "01-15T06:00-08:00", "01-15T08:00-08:00")
+    d = job.log("passing_ship", "01-20T08:00-08:00", "01-20T09:00-08:00")
+    e = job.log("passing_ship", "01-21T08:00-08:00", "01-21T09:00-08:00")
+    f = job.log("passing_ship", "01-31T23:00-08:00", "02-01T02:00-08:00")
+    g = job.log("rough_water", "02-01T00:00-08:00", "02-01T01:00-08:00")
     expect job.dispute(d).status() == 200 and job.withdraw(e).status() == 200
     expect lists(job.accept_pending("2026-01-31"), [a, b, c, f])
     for stoppage in [a, b, c, f] { expect history(stoppage) == [("accepted", job.engineer.id)] }
@@ -92,8 +78,8 @@ test "two months are accepted and certified, and then late stoppages and a busy 
     expect january.int_at("disputed.stoppages.size") == 1
     expect january.int_at("disputed.stoppages.0.id") == id_of(d)
 
-    h = log(job, "passing_ship", "01-25T10:00", "01-25T10:30")
-    i = log(job, "passing_ship", "01-05T10:00", "01-05T11:00")
+    h = job.log("passing_ship", "01-25T10:00-08:00", "01-25T10:30-08:00")
+    i = job.log("passing_ship", "01-05T10:00-08:00", "01-05T11:00-08:00")
     expect lists(job.accept_pending("2026-02-28", id_of(h)), [g, h]) and status_of(i) == "pending"
     february = job.certify("2026-02-28")
     expect february.json_at("period.waiting_pay") == "1200.00"
@@ -107,7 +93,7 @@ test "two months are accepted and certified, and then late stoppages and a busy 
     call = keyed.new_request("POST", "{job.path}/accept-pending", cutoff_body("2026-01-31"))
     expect lists(call.send(), [i])
     expect admin().get("{job.path}/statement").json_at("award.waiting_pay") == "4200.00"
-    j = log(job, "passing_ship", "01-06T10:00", "01-06T11:00")
+    j = job.log("passing_ship", "01-06T10:00-08:00", "01-06T11:00-08:00")
     expect lists(call.send(), [i]) and status_of(j) == "pending"
 
     expect lists(job.accept_pending("2027-03-01"), [j])
@@ -120,9 +106,10 @@ test "two months are accepted and certified, and then late stoppages and a busy 
 
 test "a request that's refused accepts nothing" {
   with_server(() => {
-    (job, other, mate) = (add_job_of_2026(), add_job("south"), add_person("mate"))
+    job = add_job(time_zone: "America/Los_Angeles", year: 2026)
+    (other, mate) = (add_job("south"), add_person("mate"))
     expect job.seat(mate, "captain").status() == 204
-    ship = log(job, "passing_ship", "01-01T10:00", "01-01T11:00")
+    ship = job.log("passing_ship", "01-01T10:00-08:00", "01-01T11:00-08:00")
     (path, before) = ("{job.path}/accept-pending", saved_rows())
     for (client, status) in [
       (job.captain.client, 403),
@@ -184,9 +171,9 @@ fn with_second_engineer(job: Job) -> Job {
 
 test "when two engineers accept the pending stoppages at once, one of them gets an empty list" {
   with_server(() => {
-    job = add_job_of_2026()
+    job = add_job(time_zone: "America/Los_Angeles", year: 2026)
     jobs = [with_second_engineer(job), job]
-    ship = log(job, "passing_ship", "01-06T10:00", "01-06T11:00")
+    ship = job.log("passing_ship", "01-06T10:00-08:00", "01-06T11:00-08:00")
     replies = simulate(only: [], () => tasks.map(jobs, one => one.accept_pending("2027-03-01")))
     winner = if lists(replies[0], [ship]) { 0 } else { 1 }
     expect lists(replies[winner], [ship]) and lists(replies[1 - winner], [])

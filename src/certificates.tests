@@ -9,19 +9,6 @@ import ./scenes {
 with scenarios
 with Keys, keys.KeyChecks = test_keys()
 
-fn add_job_of_2026(time_zone: Str = "UTC", port_pay: Str = "1200") -> Job {
-  add_job_from(
-    contract_body("north", time_zone, terms_body(port_pay: port_pay)).replace("2027", "2026")
-  )
-}
-
-// Returns the new stoppage's path.
-fn log(job: Job, kind: Str, starts_at: Str, ends_at: Str) -> Text {
-  body = json.object().put("kind", kind).put("starts_at", starts_at).put("ends_at", ends_at)
-  logged = job.captain.client.post("{job.path}/stoppages", body.finish())
-  "{job.path}/stoppages/{logged.int_at("id")}"
-}
-
 fn read(job: Job, path: Str) -> Reply { job.captain.client.get("{job.path}/{path}") }
 
 fn issued(job: Job, through: Str) -> Reply {
@@ -51,12 +38,12 @@ fn award(earned: Str, day: Str, time: Str) -> Text {
 
 test "late changes to certified months are carried forward as corrections" {
   with_server(() => {
-    job = add_job_of_2026()
+    job = add_job(year: 2026)
     salmon = job.close("2026-04-01", "2026-06-30")
-    _ = job.accept(log(job, "passing_ship", "2026-01-10T08:00:00Z", "2026-01-10T12:00:00Z"))
-    doubtful = log(job, "passing_ship", "2026-01-20T08:00:00Z", "2026-01-20T09:00:00Z")
+    _ = job.accept(job.log("passing_ship", "01-10T08:00", "01-10T12:00"))
+    doubtful = job.log("passing_ship", "01-20T08:00", "01-20T09:00")
     _ = job.dispute(doubtful)
-    _ = job.accept(log(job, "passing_ship", "2026-01-31T23:00:00Z", "2026-02-01T02:00:00Z"))
+    _ = job.accept(job.log("passing_ship", "01-31T23:00", "02-01T02:00"))
 
     draft = read(job, "draft-certificate?through=2026-01-31")
     expect not draft.contains("issued_") and read(job, "certificates").json_at("items") == "[]"
@@ -81,7 +68,7 @@ test "late changes to certified months are carried forward as corrections" {
 
     // The breakdown stops two hours' pay while it's still pending.
     _ = job.accept(doubtful)
-    breakdown = log(job, "breakdown", "2026-01-10T09:00:00Z", "2026-01-10T11:00:00Z")
+    breakdown = job.log("breakdown", "01-10T09:00", "01-10T11:00")
     february = issued(job, "2026-02-28")
     expect heading(february) == "2: 2026-02-01 to 2026-02-28"
     expect february.json_at("period") == worth(120, "2400.00")
@@ -122,11 +109,9 @@ test "late changes to certified months are carried forward as corrections" {
 
 test "a stoppage is divided at the port's midnight, and the odd cent is shown as rounding" {
   with_server(() => {
-    _ = issued(add_job_of_2026(), "2026-06-30")
-    job = add_job_of_2026("America/Los_Angeles", "1000")
-    _ = job.accept(
-      log(job, "passing_ship", "2026-03-31T23:59:00-07:00", "2026-04-01T00:01:00-07:00")
-    )
+    _ = issued(add_job(year: 2026), "2026-06-30")
+    job = add_job("north", "America/Los_Angeles", terms_body(port_pay: "1000"), year: 2026)
+    _ = job.accept(job.log("passing_ship", "03-31T23:59-07:00", "04-01T00:01-07:00"))
     march = issued(job, "2026-03-31")
     expect march.int_at("number") == 1 and march.json_at("net") == worth(1, "16.67")
 
@@ -139,7 +124,7 @@ test "a stoppage is divided at the port's midnight, and the odd cent is shown as
 
 test "only the contract's engineers issue certificates, and only its readers see them" {
   with_server(() => {
-    (job, other) = (add_job_of_2026(), add_job("south"))
+    (job, other) = (add_job(year: 2026), add_job("south"))
     _ = issued(job, "2026-04-30")
     for (client, status) in [
       (job.captain.client, 403),
@@ -168,7 +153,7 @@ fn expect_refusal(job: Job, through: Str, status: Int) {
 
 test "a day that can't be certified gets 400, and one that has been gets 409" {
   with_server(() => {
-    job = add_job_of_2026()
+    job = add_job(year: 2026)
     _ = issued(job, "2026-04-30")
     for through in ["2026-04-30", "2026-03-15", "2026-01-01"] { expect_refusal(job, through, 409) }
     for through in [
@@ -186,7 +171,7 @@ test "a day that can't be certified gets 400, and one that has been gets 409" {
 // The scene begins at 23:00 on February 28 in Honolulu.
 test "a day can be certified from the minute that it ends at the port" {
   with_server(() => {
-    job = add_job_of_2026("Pacific/Honolulu")
+    job = add_job(time_zone: "Pacific/Honolulu", year: 2026)
     scenarios.move_clock(59m)
     expect_refusal(job, "2027-02-28", 400)
     scenarios.move_clock(1m)
@@ -196,7 +181,7 @@ test "a day can be certified from the minute that it ends at the port" {
 
 test "certificates are listed in order, a page at a time" {
   with_server(() => {
-    job = add_job_of_2026()
+    job = add_job(year: 2026)
     for through in ["2026-01-01", "2026-01-31", "2026-02-28"] { _ = issued(job, through) }
     first = read(job, "certificates?limit=2")
     expect first.int_at("items.size") == 2 and first.int_at("items.1.number") == 2
@@ -207,9 +192,9 @@ test "certificates are listed in order, a page at a time" {
 
 // Returns the same contract for each of its two engineers. Its one stoppage is on May 10.
 fn with_two_engineers() -> List<Job> {
-  (job, second) = (add_job_of_2026(), add_person("second"))
+  (job, second) = (add_job(year: 2026), add_person("second"))
   expect job.seat(second, "engineer").status() == 204
-  _ = job.accept(log(job, "passing_ship", "2026-05-10T08:00:00Z", "2026-05-10T09:00:00Z"))
+  _ = job.accept(job.log("passing_ship", "05-10T08:00", "05-10T09:00"))
   [Job { ..job, engineer: second }, job]
 }
 

@@ -51,26 +51,38 @@ pub fn terms_body(
     .finish()
 }
 
+// Only January and February of this year have ended, so a test of later months uses the one before.
+const this_year = 2027
+
+// The contract starts on January 1 of `year`, and is due later in that year.
 pub fn contract_body(
   name: Str = "North channel",
   time_zone: Str = "UTC",
   terms: Str = terms_body(),
+  year: Int = this_year,
+  due_on: Str = "03-31",
 ) -> Text {
   json.object()
     .put("name", name)
     .put("currency", "USD")
     .put("time_zone", time_zone)
-    .put("starts_on", "2027-01-01")
-    .put("due_on", "2027-03-31")
+    .put("starts_on", "{year}-01-01")
+    .put("due_on", "{year}-{due_on}")
     .raw("terms", terms)
     .finish()
 }
 
-// A contract, with the path that its routes are under, and one person in each post.
-pub data Job { path: Text, captain: Person, engineer: Person }
+// A contract, with the path that its routes are under, and one person in each post. `log` puts its
+// stoppages in `year`.
+pub data Job { path: Text, captain: Person, engineer: Person, year: Int = this_year }
 
-pub fn add_job(name: Str = "north", time_zone: Str = "UTC") -> Job {
-  add_job_from(contract_body(name, time_zone))
+pub fn add_job(
+  name: Str = "north",
+  time_zone: Str = "UTC",
+  terms: Str = terms_body(),
+  year: Int = this_year,
+) -> Job {
+  Job { ..add_job_from(contract_body(name, time_zone, terms, year)), year }
 }
 
 pub fn add_job_from(body: Str) -> Job {
@@ -91,19 +103,24 @@ pub fn Job.seat(self, person: Person, post: Str) -> Reply {
   admin().put("{@path}/seats/{person.id}", json.object().put("post", post).finish())
 }
 
-// `from` and `to` are UTC times in 2027, such as "01-10T08:00".
-pub fn stoppage_body(kind: Str, from: Str, to: Str, note: Str = "") -> Text {
+// `time` is in UTC, as in "01-10T08:00", unless it has an offset, as in "01-10T08:00-08:00".
+fn timestamp(year: Int, time: Str) -> Text {
+  (minute, offset) = (time[..11], time[11..])
+  "{year}-{minute}:00{if offset.is_empty() { "Z" } else { offset }}"
+}
+
+pub fn stoppage_body(kind: Str, from: Str, to: Str, note: Str = "", year: Int = this_year) -> Text {
   json.object()
     .put("kind", kind)
-    .put("starts_at", "2027-{from}:00Z")
-    .put("ends_at", "2027-{to}:00Z")
+    .put("starts_at", timestamp(year, from))
+    .put("ends_at", timestamp(year, to))
     .put("note", note)
     .finish()
 }
 
 // Returns the new stoppage's path.
 pub fn Job.log(self, kind: Str, from: Str, to: Str, note: Str = "") -> Text {
-  logged = @captain.client.post("{@path}/stoppages", stoppage_body(kind, from, to, note))
+  logged = @captain.client.post("{@path}/stoppages", stoppage_body(kind, from, to, note, @year))
   "{@path}/stoppages/{logged.int_at("id")}"
 }
 

@@ -178,8 +178,7 @@ test "one contract's stoppages, terms and seasons don't reach another's statemen
 // At 00:01 on 2010-11-07, Newfoundland's clocks went back to 23:01 on the day before.
 test "extra time never moves the completion date back, or into a closed season" {
   with_server(() => {
-    body = contract_body(time_zone: "America/St_Johns")
-    job = add_job_from(body.replace("2027-01-01", "2010-01-01").replace("2027-03-31", "2010-10-31"))
+    job = add_job_from(contract_body(time_zone: "America/St_Johns", year: 2010, due_on: "10-31"))
     _ = job.close("2010-11-01", "2010-11-06")
     log_accepted(job, "rough_water", "01-10T08:00", "01-10T08:01")
     expect statement_of(job).text_at("award.completion_date") == "2010-11-07"
