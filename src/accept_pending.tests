@@ -6,13 +6,11 @@ import server/db
 import server/scenarios { Reply }
 import server/test_db
 import ./log_book { Status }
-import ./scenes { Job, add_job, add_job_from, add_person, admin, contract_body, cutoff_body }
-import ./scenes { test_keys, with_server }
+import ./scenes { Job, add_job, admin, cutoff_body, id_of, ids_at, keyed, test_keys, with_server }
+import ./writes { saved_rows }
 
 with scenarios
 with Keys, keys.KeyChecks = test_keys()
-
-fn id_of(stoppage: Str) -> Int { admin().get(stoppage).int_at("id") }
 
 fn status_of(stoppage: Str) -> Text { admin().get(stoppage).text_at("status") }
 
@@ -30,15 +28,9 @@ fn lists(reply: Reply, stoppages: [Text]) -> Bool {
     and reply.body == json.object().put("accepted", stoppages.map(path => id_of(path))).finish()
 }
 
-fn saved_rows() -> List<List<Text?>> {
-  test_db.rows(
-    "select stoppage::text from stoppage union all select decision::text from decision order by 1"
-  )
-}
-
 // Adds 3,000 of five minutes each, which would be slow to log one at a time. Returns their ids.
 fn add_march_ships(job: Job) -> List<Int> {
-  contract = admin().get(job.path).int_at("id")
+  contract = id_of(job.path)
   with db.Pool = db.new_pool(), db.Db = test_db.of_scene() {
     db.transaction(tx => tx.execute_all<Int>("""
       insert into stoppage (contract_id, kind, starts_at, ends_at, note, logged_by)
@@ -64,7 +56,7 @@ test "two months are accepted and certified, and then late stoppages and a busy 
     expect lists(job.accept_pending("2026-01-31"), [a, b, c, f])
     for stoppage in [a, b, c, f] { expect history(stoppage) == [("accepted", job.engineer.id)] }
     expect status_of(d) == "disputed" and status_of(e) == "withdrawn" and status_of(g) == "pending"
-    shown = admin().get("{job.path}/statement")
+    shown = job.statement()
     expect shown.json_at("award.stopped_minutes")
       == `{"port":390,"contractor":30,"weather":120,"total":540}`
     expect shown.json_at("award.waiting_pay") == "7800.00"
@@ -89,10 +81,9 @@ test "two months are accepted and certified, and then late stoppages and a busy 
     expect february.int_at("corrections.0.extra_minutes") == 30
 
     expect job.dispute(a).status() == 200
-    keyed = job.engineer.client.with_header("idempotency-key", "january")
-    call = keyed.new_request("POST", "{job.path}/accept-pending", cutoff_body("2026-01-31"))
+    call = keyed(job.engineer.client, "{job.path}/accept-pending", cutoff_body("2026-01-31"))
     expect lists(call.send(), [i])
-    expect admin().get("{job.path}/statement").json_at("award.waiting_pay") == "4200.00"
+    expect job.pay() == "4200.00"
     j = job.log("passing_ship", "01-06T10:00-08:00", "01-06T11:00-08:00")
     expect lists(call.send(), [i]) and status_of(j) == "pending"
 
@@ -100,15 +91,14 @@ test "two months are accepted and certified, and then late stoppages and a busy 
     ships = add_march_ships(job)
     expect ships.size == 3000
     expect job.accept_pending("2026-03-31").json_at("accepted") == json.encode(ships)
-    expect admin().get("{job.path}/statement").json_at("award.waiting_pay") == "305400.00"
+    expect job.pay() == "305400.00"
   })
 }
 
 test "a request that's refused accepts nothing" {
   with_server(() => {
     job = add_job(time_zone: "America/Los_Angeles", year: 2026)
-    (other, mate) = (add_job("south"), add_person("mate"))
-    expect job.seat(mate, "captain").status() == 204
+    (other, mate) = (add_job("south"), job.with_second_captain().captain)
     ship = job.log("passing_ship", "01-01T10:00-08:00", "01-01T11:00-08:00")
     (path, before) = ("{job.path}/accept-pending", saved_rows())
     for (client, status) in [
@@ -149,10 +139,9 @@ test "through needn't have ended, and last_id needn't be a stoppage's" {
 
 test "an engineer's own stoppages are left for another engineer, and the rest are accepted" {
   with_server(() => {
-    (job, mate) = (add_job(), add_person("mate"))
-    expect job.seat(mate, "captain").status() == 204
+    job = add_job()
     own = job.log_as("passing_ship", :pending)
-    mates = Job { ..job, captain: mate }.log_as("passing_ship", :pending)
+    mates = job.with_second_captain().log_as("passing_ship", :pending)
     expect job.seat(job.captain, "engineer").status() == 204
     expect lists(Job { ..job, engineer: job.captain }.accept_pending("2027-01-31"), [mates])
     expect status_of(own) == "pending" and history(own).is_empty()
@@ -162,17 +151,10 @@ test "an engineer's own stoppages are left for another engineer, and the rest ar
 
 // ## Races
 
-// Returns the same contract as a second engineer sees it.
-fn with_second_engineer(job: Job) -> Job {
-  second = add_person("second")
-  expect job.seat(second, "engineer").status() == 204
-  Job { ..job, engineer: second }
-}
-
 test "when two engineers accept the pending stoppages at once, one of them gets an empty list" {
   with_server(() => {
     job = add_job(time_zone: "America/Los_Angeles", year: 2026)
-    jobs = [with_second_engineer(job), job]
+    jobs = [job.with_second_engineer(), job]
     ship = job.log("passing_ship", "01-06T10:00-08:00", "01-06T11:00-08:00")
     replies = simulate(only: [], () => tasks.map(jobs, one => one.accept_pending("2027-03-01")))
     winner = if lists(replies[0], [ship]) { 0 } else { 1 }
@@ -185,7 +167,7 @@ test "a decision that's made at the same moment is never overturned or doubled" 
   rival = each(Status.disputed, :withdrawn, :accepted)
   with_server(() => {
     job = add_job()
-    second = with_second_engineer(job)
+    second = job.with_second_engineer()
     (quiet, ship) = (job.log_as("passing_ship", :pending), job.log_as("passing_ship", :pending))
     replies = simulate(only: [], () => tasks.map_index(2, at => {
       if at == 0 {
@@ -218,15 +200,12 @@ test "last_id leaves out whatever was still being logged when the draft was read
     job = add_job()
     drafts = simulate(only: [], () => tasks.map_index(2, _ => {
       _ = job.log("passing_ship", "01-10T08:00", "01-10T09:00")
-      job.engineer.client.get("{job.path}/draft-certificate?through=2027-01-31")
+      job.draft("2027-01-31")
     }))
 
     first =
       drafts.min_by(draft => draft.int_at("pending.stoppages.size")) else panic("there are two")
-    seen = List.filled_by(
-      first.int_at("pending.stoppages.size"),
-      at => first.int_at("pending.stoppages.{at}.id"),
-    )
+    seen = ids_at(first, "pending.stoppages")
     expect job.accept_pending("2027-01-31", seen.max()).json_at("accepted") == json.encode(seen)
   })
 }

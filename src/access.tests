@@ -4,14 +4,14 @@ import server/request_search
 import server/scenarios
 import server/test_db
 import server/two_worlds
-import ./scenes { add_job, add_person, admin, contract_body, terms_body, test_keys, with_server }
+import ./scenes { add_job, admin, contract_body, terms_body, test_keys, with_server }
 
 with scenarios
 with Keys, keys.KeyChecks = test_keys()
 
 fn set_up_contract(name: Str) -> Customer {
-  (job, spare) = (add_job(name), add_person("{name} spare"))
-  _ = job.seat(spare, "engineer")
+  job = add_job(name)
+  spare = job.with_second_engineer().engineer
   for terms in [
     terms_body(["port", "contractor", "weather"]),
     terms_body(["weather", "port", "contractor"], earns_time: false),

@@ -4,7 +4,9 @@ import random
 import sim
 import tasks
 import server/scenarios { TestClient, anonymous, start, wait }
-import ./scenes { Person, account_body, add_person, admin, test_keys, with_server, with_token }
+import ./scenes {
+  Person, account_body, add_person, admin, ids_at, test_keys, with_server, with_token,
+}
 
 with scenarios
 with Keys, keys.KeyChecks = test_keys()
@@ -36,7 +38,7 @@ fn pages_of_accounts(staff: TestClient) -> List<List<Int>> {
   var pages = List<List<Int>>(), query = ""
   loop {
     page = staff.get("/accounts{query}")
-    pages.push(List.filled_by(page.int_at("items.size"), at => page.int_at("items.{at}.id")))
+    pages.push(ids_at(page, "items"))
     next = json.parse(page.body).at("next").opt_text() else return pages
     query = "?after={next.percent_encode()}"
   }

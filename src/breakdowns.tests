@@ -3,17 +3,13 @@ import keys
 import random
 import sim
 import server/scenarios
-import ./scenes { Job, add_job, add_person, admin, amendment_body, contract_body, season_body }
 import ./scenes {
-  account_body, certificate_body, cutoff_body, stoppage_body, terms_body, test_keys, with_server,
+  account_body, add_job, admin, amendment_body, certificate_body, contract_body, cutoff_body,
+  season_body, stoppage_body, terms_body, test_keys, with_server,
 }
 
 with scenarios
 with Keys, keys.KeyChecks = test_keys()
-
-fn pay_of(job: Job) -> Text {
-  admin().get("{job.path}/statement").json_at("award.waiting_pay")
-}
 
 // Returns the body that would serve a captain best, if the route let them in.
 fn body_for(pattern: Str) -> Text {
@@ -37,8 +33,8 @@ test "nothing that captains send makes a logged breakdown earn pay" (seed: sim.S
   set_time_limit(120s)
   var rng = random.new(u64(seed))
   with_server(() => {
-    (job, mate) = (add_job(), add_person("mate"))
-    expect job.seat(mate, "captain").status() == 204
+    job = add_job()
+    mate = job.with_second_captain().captain
     expect job.accept(job.log("passing_ship", "01-10T00:00", "01-10T08:00")).status() == 200
 
     var writes = scenarios.served_routes().filter(((method, _)) => method != "GET")
@@ -64,7 +60,7 @@ test "nothing that captains send makes a logged breakdown earn pay" (seed: sim.S
         expect captain.client.call(method, path, body_for(pattern)).status() < 500
       }
 
-      expect pay_of(job) == "{(8 - broken_hours.size) * 1200}.00"
+      expect job.pay() == "{(8 - broken_hours.size) * 1200}.00"
     }
   })
 }
@@ -76,7 +72,7 @@ test "a wrong breakdown is corrected by logging the right one, and the engineer 
     expect job.accept(job.log("passing_ship", "01-10T08:00", "01-10T12:00")).status() == 200
     wrong = job.log("breakdown", "01-10T09:00", "01-10T11:00")
     expect ann.withdraw(wrong).status() == 403 and bo.withdraw(wrong).status() == 409
-    expect pay_of(job) == "2400.00"
+    expect job.pay() == "2400.00"
 
     expect job.dispute(wrong).status() == 200
     expect ann.withdraw(wrong).status() == 403
@@ -84,19 +80,19 @@ test "a wrong breakdown is corrected by logging the right one, and the engineer 
     expect other.engineer.withdraw(wrong).status() == 404
     expect admin().get(wrong).text_at("status") == "disputed"
     expect admin().get("{wrong}/decisions").int_at("items.size") == 1
-    expect pay_of(job) == "2400.00"
+    expect job.pay() == "2400.00"
 
     right = job.log("breakdown", "01-10T09:30", "01-10T11:30")
-    expect job.accept(right).status() == 200 and pay_of(job) == "1800.00"
+    expect job.accept(right).status() == 200 and job.pay() == "1800.00"
     expect bo.withdraw(wrong).status() == 200
     history = ann.client.get("{wrong}/decisions")
     expect history.int_at("items.size") == 2 and history.text_at("items.1.status") == "withdrawn"
     expect history.int_at("items.1.decided_by") == bo.id
 
-    shown = ann.client.get("{job.path}/statement")
+    shown = job.statement()
     expect shown.json_at("award.stopped_minutes")
       == `{"port":120,"contractor":120,"weather":0,"total":240}`
-    expect pay_of(job) == "2400.00" and shown.int_at("award.extra_minutes") == 120
+    expect job.pay() == "2400.00" and shown.int_at("award.extra_minutes") == 120
     expect bo.withdraw(wrong).status() == 409 and job.accept(wrong).status() == 409
     expect bo.withdraw(right).status() == 409
   })

@@ -2,9 +2,7 @@
 import keys
 import tasks
 import server/scenarios { Reply }
-import ./scenes {
-  Job, add_job, add_job_from, add_person, admin, contract_body, terms_body, test_keys, with_server,
-}
+import ./scenes { Job, add_job, admin, keyed, terms_body, test_keys, with_server }
 
 with scenarios
 with Keys, keys.KeyChecks = test_keys()
@@ -45,7 +43,7 @@ test "late changes to certified months are carried forward as corrections" {
     _ = job.dispute(doubtful)
     _ = job.accept(job.log("passing_ship", "01-31T23:00", "02-01T02:00"))
 
-    draft = read(job, "draft-certificate?through=2026-01-31")
+    draft = job.draft("2026-01-31")
     expect not draft.contains("issued_") and read(job, "certificates").json_at("items") == "[]"
 
     january = issued(job, "2026-01-31")
@@ -61,7 +59,7 @@ test "late changes to certified months are carried forward as corrections" {
     expect january.text_at("disputed.stoppages.0.starts_at") == "2026-01-20T08:00:00Z"
     expect january.json_at("disputed.if_accepted.waiting_pay") == "7200.00"
 
-    shown = read(job, "statement")
+    shown = job.statement()
     expect shown.json_at("award.waiting_pay") == "8400.00"
     expect shown.json_at("certified") == worth(300, "6000.00")
     expect shown.json_at("uncertified") == worth(120, "2400.00")
@@ -89,7 +87,7 @@ test "late changes to certified months are carried forward as corrections" {
     expect march.json_at("corrections.1") == correction(2, fields(0, "-1200.00"))
     expect march.json_at("net") == worth(-120, "-1200.00", contractor: 120)
     expect march.json_at("to_date") == award(fields(360, "6000.00", 120), "2026-07-01", "06:00")
-    expect read(job, "statement").json_at("uncertified") == worth(0, "0.00")
+    expect job.statement().json_at("uncertified") == worth(0, "0.00")
 
     _ = admin().post("{salmon}/cancel", "")
     april = issued(job, "2026-04-30")
@@ -147,7 +145,7 @@ test "only the contract's engineers issue certificates, and only its readers see
 }
 
 fn expect_refusal(job: Job, through: Str, status: Int) {
-  (drafted, refused) = (read(job, "draft-certificate?through={through}"), job.certify(through))
+  (drafted, refused) = (job.draft(through), job.certify(through))
   expect drafted.status() == status and refused.status() == status
 }
 
@@ -192,10 +190,9 @@ test "certificates are listed in order, a page at a time" {
 
 // Returns the same contract for each of its two engineers. Its one stoppage is on May 10.
 fn with_two_engineers() -> List<Job> {
-  (job, second) = (add_job(year: 2026), add_person("second"))
-  expect job.seat(second, "engineer").status() == 204
+  job = add_job(year: 2026)
   _ = job.accept(job.log("passing_ship", "05-10T08:00", "05-10T09:00"))
-  [Job { ..job, engineer: second }, job]
+  [job.with_second_engineer(), job]
 }
 
 test "when two engineers issue the same month at once, one of them gets 409" {
@@ -207,8 +204,7 @@ test "when two engineers issue the same month at once, one of them gets 409" {
     expect replies.map(reply => reply.status()) == [201, 409] and replies[0].int_at("number") == 5
     expect read(jobs[0], "certificates/5").body == replies[0].body
 
-    keyed = jobs[0].engineer.client.with_header("idempotency-key", "june")
-    june = keyed.new_request("POST", "{jobs[0].path}/certificates", `{"through":"2026-06-30"}`)
+    june = keyed(jobs[0].engineer.client, "{jobs[0].path}/certificates", `{"through":"2026-06-30"}`)
     (first, again) = (june.send(), june.send())
     expect first.int_at("number") == 6 and again.status() == 201 and again.body == first.body
     expect read(jobs[0], "certificates").int_at("items.size") == 6
@@ -226,6 +222,6 @@ test "when two engineers issue through different days at once, each day is paid 
       expect replies[0].status() == 409 and heading(replies[1]) == "1: 2026-01-01 to 2026-06-30"
     }
 
-    expect read(jobs[0], "statement").json_at("certified") == worth(60, "1200.00")
+    expect jobs[0].statement().json_at("certified") == worth(60, "1200.00")
   })
 }

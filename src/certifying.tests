@@ -5,23 +5,12 @@ import random
 import sim
 import server/scenarios { Reply }
 import ./figures { Figures }
-import ./scenes { Job, add_job, terms_body, test_keys, with_server }
+import ./scenes { Job, add_job, ids_at, terms_body, test_keys, with_server }
 
 with scenarios
 with Keys, keys.KeyChecks = test_keys()
 
 const through: Str = "2027-01-31"
-
-fn read_draft(job: Job) -> Reply {
-  job.engineer.client.get("{job.path}/draft-certificate?through={through}")
-}
-
-fn pending_ids(draft: Reply) -> List<Int> {
-  List.filled_by(
-    draft.int_at("pending.stoppages.size"),
-    at => draft.int_at("pending.stoppages.{at}.id"),
-  )
-}
 
 fn figures_at(reply: Reply, path: Str) -> Figures { json.decode<Figures>(reply.json_at(path)) }
 
@@ -31,10 +20,11 @@ data Certified { seen: Figures, net: Figures }
 // Follows README.md's steps for a contract's first month, with nothing to dispute. `meanwhile` runs
 // after each read of the draft.
 fn certify_month(job: Job, meanwhile: fn()) -> Certified {
-  draft = read_draft(job)
+  draft = job.draft(through)
   meanwhile()
-  expect job.accept_pending(through, pending_ids(draft).max() else 0).status() == 200
-  seen = figures_at(read_draft(job), "net")
+  expect job.accept_pending(through, ids_at(draft, "pending.stoppages").max() else 0).status()
+    == 200
+  seen = figures_at(job.draft(through), "net")
   meanwhile()
   Certified { seen, net: figures_at(job.certify(through), "net") }
 }
@@ -54,16 +44,18 @@ test "the second draft shows what a withdrawal added, and it stays out once it's
     job = add_job()
     swell = job.log("rough_water", "01-10T08:00", "01-10T12:00")
     ship = job.log("passing_ship", "01-10T08:00", "01-10T12:00")
-    first = read_draft(job)
+    first = job.draft(through)
     expect figures_at(first, "pending.if_accepted").waiting_pay == 0
 
     expect job.withdraw(swell).status() == 200
-    expect job.accept_pending(through, pending_ids(first).max()).int_at("accepted.size") == 1
-    raised = figures_at(read_draft(job), "net")
+    expect job.accept_pending(through, ids_at(first, "pending.stoppages").max())
+        .int_at("accepted.size")
+      == 1
+    raised = figures_at(job.draft(through), "net")
     expect raised.waiting_pay == 4800 and raised.extra_minutes == 240
 
     expect job.dispute(ship).status() == 200
-    checked = figures_at(read_draft(job), "net")
+    checked = figures_at(job.draft(through), "net")
     expect checked.waiting_pay == 0 and checked.extra_minutes == 0
 
     expect job.withdraw(ship).status() == 200

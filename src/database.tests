@@ -4,7 +4,7 @@ import sql
 import server/scenarios
 import server/test_db
 import ./log_book { Kind, Status, may_become }
-import ./scenes { Person, add_job, admin, terms_body, test_keys, with_server }
+import ./scenes { Person, add_job, admin, id_of, terms_body, test_keys, with_server }
 
 with scenarios
 with Keys, keys.KeyChecks = test_keys()
@@ -24,7 +24,7 @@ fn breaks(rule: Str, statement: sql.Statement) -> Bool {
 
 // Saves a decision and the status that goes with it, as a route that checked nothing would.
 fn deciding(stoppage: Str, status: Status, by: Person) -> sql.Statement {
-  id = admin().get(stoppage).int_at("id")
+  id = id_of(stoppage)
   """
     with changed as (update stoppage set status = {status} where id = {id})
     insert into decision (stoppage_id, status, reason, decided_by)

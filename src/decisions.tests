@@ -89,8 +89,8 @@ test "nobody decides for the other side, or on a stoppage that they logged" {
 // The captain who logged it is refused twice over, so only another shows that the post is checked.
 test "a captain may withdraw another's stoppage, but not accept or dispute it" {
   with_server(() => {
-    (job, mate) = (add_job(), add_person("mate"))
-    expect job.seat(mate, "captain").status() == 204
+    job = add_job()
+    mate = job.with_second_captain().captain
     ship = job.log_as("passing_ship", :pending)
     as_mate = Job { ..job, captain: mate, engineer: mate }
     expect as_mate.accept(ship).status() == 403 and as_mate.dispute(ship).status() == 403
@@ -101,8 +101,7 @@ test "a captain may withdraw another's stoppage, but not accept or dispute it" {
 test "anyone whose job it isn't is refused a withdrawal, for every kind and status" {
   with_server(() => {
     (job, other) = (add_job("north"), add_job("south"))
-    (mate, promoted) = (add_person("mate"), add_person("promoted"))
-    expect job.seat(mate, "captain").status() == 204
+    (mate, promoted) = (job.with_second_captain().captain, add_person("promoted"))
     for kind in Kind.all {
       for status in Status.all {
         expect job.seat(promoted, "captain").status() == 204

@@ -4,10 +4,9 @@ import tasks
 import server/db
 import server/scenarios { Call, Reply, wait }
 import server/test_db
-import ./scenes { Person, account_body, add_job, add_person, admin, amendment_body }
 import ./scenes {
-  certificate_body, contract_body, cutoff_body, stoppage_body, terms_body, test_keys, with_server,
-  with_token,
+  Person, account_body, add_job, add_person, admin, amendment_body, certificate_body, contract_body,
+  cutoff_body, keyed, stoppage_body, terms_body, test_keys, with_server, with_token,
 }
 import ./writes { for_each_write, saved_rows }
 
@@ -75,7 +74,7 @@ test "a held write is refused if its sender's token is replaced, and not if some
     expect admin().get(ship).text_at("status") == "pending"
 
     expect hold(posting(bo, accept_pending, cutoff), edit ann).status() == 200
-    expect admin().get("{job.path}/statement").json_at("award.waiting_pay") == "4800.00"
+    expect job.pay() == "4800.00"
   })
 }
 
@@ -155,8 +154,7 @@ test "when two staff replace each other's tokens at once, just one of them succe
 }
 
 fn adding_under_key(staff: Person) -> Call {
-  keyed = staff.client.with_header("idempotency-key", "k")
-  keyed.new_request("POST", "/accounts", account_body("Spare", "staff"))
+  keyed(staff.client, "/accounts", account_body("Spare", "staff"))
 }
 
 test "a held repeat gets 401 too, and the new token can still repeat the first request" {

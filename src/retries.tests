@@ -3,18 +3,14 @@ import keys
 import tasks
 import server/scenarios { Call, Reply, TestClient }
 import ./log_book { Status }
-import ./scenes { Job, add_job, add_person, admin, amendment_body, contract_body, season_body }
 import ./scenes {
-  certificate_body, cutoff_body, stoppage_body, terms_body, test_keys, with_server, with_token,
+  Job, add_job, add_person, admin, amendment_body, certificate_body, contract_body, cutoff_body,
+  keyed, season_body, terms_body, test_keys, with_server, with_token,
 }
 import ./writes { for_each_write, saved_rows }
 
 with scenarios
 with Keys, keys.KeyChecks = test_keys()
-
-fn keyed(client: TestClient, path: Str, body: Str = "", method: Str = "POST") -> Call {
-  client.with_header("idempotency-key", "k").new_request(method, path, body)
-}
 
 // Sends a call while the server may crash or lose the database's replies, and then again. Returns
 // the second reply, which has to repeat the first if that was a success.
@@ -151,7 +147,7 @@ test "a late retry doesn't undo a correction of the terms" {
     expect amendment(job).send().status() == 201
     expect job.amend("2027-02-01", terms_body(port_pay: "900")).status() == 201
     expect amendment(job).send().status() == 201
-    expect admin().get("{job.path}/statement").json_at("award.waiting_pay") == "900.00"
+    expect job.pay() == "900.00"
   })
 }
 

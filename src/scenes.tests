@@ -3,7 +3,7 @@
 import json
 import keys { FakeKeys }
 import server/db { Schema }
-import server/scenarios { Reply, TestClient, as_user }
+import server/scenarios { Call, Reply, TestClient, as_user }
 import server/test_db
 import ./database
 import ./log_book { Status }
@@ -17,6 +17,8 @@ pub fn test_keys() -> FakeKeys {
 }
 
 pub fn with_server(scene: fn()) { test_db.run(main.main, database.Migrations.steps, scene) }
+
+// ## People and requests
 
 pub fn with_token(name: Str, token: Str) -> TestClient {
   as_user(name).with_header("authorization", "Bearer {token}")
@@ -34,6 +36,21 @@ pub fn add_person(name: Str, role: Str = "member") -> Person {
   id = admin().post("/accounts", account_body(name, role)).int_at("id")
   Person { id, client: with_token(name, admin().post("/accounts/{id}/token", "").text_at("token")) }
 }
+
+// Returns a write with an idempotency key, which is always the same one.
+pub fn keyed(client: TestClient, path: Str, body: Str = "", method: Str = "POST") -> Call {
+  client.with_header("idempotency-key", "k").new_request(method, path, body)
+}
+
+// Returns the `id` of each item of the reply's list at `path`.
+pub fn ids_at(reply: Reply, path: Str) -> List<Int> {
+  List.filled_by(reply.int_at("{path}.size"), at => reply.int_at("{path}.{at}.id"))
+}
+
+// Returns the id of the contract or the stoppage at `path`.
+pub fn id_of(path: Str) -> Int { admin().get(path).int_at("id") }
+
+// ## Contracts
 
 // Unless a test says otherwise, ships earn pay and time, and the weather earns only time.
 pub fn terms_body(
@@ -103,6 +120,24 @@ pub fn Job.seat(self, person: Person, post: Str) -> Reply {
   admin().put("{@path}/seats/{person.id}", json.object().put("post", post).finish())
 }
 
+// Seats another captain, and returns the same contract with them as its `captain`.
+pub fn Job.with_second_captain(self) -> Job {
+  Job { ..self, captain: @add_second(@captain, "captain") }
+}
+
+// Seats another engineer, and returns the same contract with them as its `engineer`.
+pub fn Job.with_second_engineer(self) -> Job {
+  Job { ..self, engineer: @add_second(@engineer, "engineer") }
+}
+
+fn Job.add_second(self, first: Person, post: Str) -> Person {
+  person = add_person("second {first.client.name}")
+  expect @seat(person, post).status() == 204
+  person
+}
+
+// ## Stoppages and decisions
+
 // `time` is in UTC, as in "01-10T08:00", unless it has an offset, as in "01-10T08:00-08:00".
 fn timestamp(year: Int, time: Str) -> Text {
   (minute, offset) = (time[..11], time[11..])
@@ -167,6 +202,8 @@ pub fn Job.log_as(self, kind: Str, status: Status) -> Text {
   stoppage
 }
 
+// ## Terms and closed seasons
+
 pub fn amendment_body(effective_on: Str, terms: Str) -> Text {
   json.object().put("effective_on", effective_on).raw("terms", terms).finish()
 }
@@ -183,6 +220,17 @@ pub fn season_body(first_day: Str, last_day: Str, name: Str = "Salmon run") -> T
 pub fn Job.close(self, first_day: Str, last_day: Str, name: Str = "Salmon run") -> Text {
   added = admin().post("{@path}/closed-seasons", season_body(first_day, last_day, name))
   "{@path}/closed-seasons/{added.int_at("id")}"
+}
+
+// ## The statement and certificates
+
+pub fn Job.statement(self) -> Reply { admin().get("{@path}/statement") }
+
+// The statement's waiting pay, as in "4800.00".
+pub fn Job.pay(self) -> Text { @statement().json_at("award.waiting_pay") }
+
+pub fn Job.draft(self, through: Str) -> Reply {
+  @engineer.client.get("{@path}/draft-certificate?through={through}")
 }
 
 pub fn certificate_body(through: Str) -> Text { json.object().put("through", through).finish() }

@@ -270,7 +270,7 @@ test "the whole statement matches the model, around each kind of change of the c
   case = Case.draw(Change.all[seed % Change.all.size], edit rng)
   with_server(() => {
     job = case.enter()
-    shown = job.captain.client.get("{job.path}/statement")
+    shown = job.statement()
     lines = case.lines(:accepted)
     expect shown.json_at("lines") == json.encode(lines)
     expect shown.json_at("award") == case.award(lines)
@@ -283,7 +283,7 @@ test "the whole statement matches the model, around each kind of change of the c
       expect job.accept("{job.path}/stoppages/{it.id}").status() == 200
     }
 
-    settled = job.engineer.client.get("{job.path}/statement")
+    settled = job.statement()
     expect settled.json_at("award") == shown.json_at("disputed.if_accepted")
   })
 }
@@ -351,7 +351,7 @@ fn Case.certify(self, job: Job, edit issued: List<Issued>, through: Int) {
     expect shown.json_at("{status}.if_accepted") == @award(@lines_on(status, day => day <= through))
   }
 
-  statement = job.captain.client.get("{job.path}/statement")
+  statement = job.statement()
   whole = @figures(0, Int.max_value())
   expect statement.json_at("certified") == figures_json(to_date)
   expect statement.json_at("uncertified") == figures_json(less(whole, [to_date]))
@@ -427,7 +427,7 @@ fn Case.accept_pending(edit self, job: Job, through: Int, last_id: Int?) {
     expect decision_count(job, it.id) == before[at] + if ids.has(it.id) { 1 } else { 0 }
   }
 
-  expect admin().get("{job.path}/statement").json_at("award") == @award(@lines(:accepted))
+  expect job.statement().json_at("award") == @award(@lines(:accepted))
 }
 
 fn decision_count(job: Job, id: Int) -> Int {

@@ -7,7 +7,7 @@ import server/db
 import server/row
 import server/scenarios
 import server/test_db
-import ./scenes { Job, add_job, admin, test_keys, with_server }
+import ./scenes { Job, add_job, id_of, test_keys, with_server }
 
 with scenarios
 with Keys, keys.KeyChecks = test_keys()
@@ -34,7 +34,7 @@ fn rows_read(edit tx: db.Tx) -> Int {
 
 // Postgres only gives exact counts inside a transaction, so this can't go through the route.
 fn rows_read_to_check_backlog(job: Job) -> Int {
-  contract = admin().get(job.path).int_at("id")
+  contract = id_of(job.path)
   db.transaction(tx => {
     _ = tx.execute_and_count("""
       with logged as (

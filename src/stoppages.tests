@@ -1,6 +1,6 @@
 import keys
 import server/scenarios
-import ./scenes { add_job, admin, stoppage_body, test_keys, with_server }
+import ./scenes { add_job, admin, keyed, stoppage_body, test_keys, with_server }
 
 with scenarios
 with Keys, keys.KeyChecks = test_keys()
@@ -57,10 +57,9 @@ test "a stoppage is whole minutes, in the past, from the port's first midnight o
 test "a retry doesn't log twice, even if a reply is lost" {
   with_server(() => {
     job = add_job()
-    (captain, path) =
-      (job.captain.client.with_header("idempotency-key", "k"), "{job.path}/stoppages")
-    _ = simulate(only: [:lost_reply], () => captain.post(path, ship()))
-    expect captain.post(path, ship()).status() == 201
-    expect captain.get(path).int_at("items.size") == 1
+    call = keyed(job.captain.client, "{job.path}/stoppages", ship())
+    _ = simulate(only: [:lost_reply], () => call.send())
+    expect call.send().status() == 201
+    expect job.captain.client.get("{job.path}/stoppages").int_at("items.size") == 1
   })
 }

@@ -2,7 +2,7 @@
 import keys
 import server/scenarios { anonymous }
 import ./scenes {
-  add_job, add_person, admin, certificate_body, cutoff_body, test_keys, with_server,
+  add_job, add_person, admin, certificate_body, cutoff_body, id_of, ids_at, test_keys, with_server,
 }
 import ./writes { Write, for_each_write, saved_rows }
 
@@ -45,7 +45,7 @@ test "last_id and draft are refused in a write's URL, and a read still takes a p
     (job, outsider) = (add_job(), add_person("outsider"))
     bo = job.engineer.client
     ships = [10, 11, 12].map(day => job.log("passing_ship", "01-{day}T08:00", "01-{day}T12:00"))
-    ids = ships.map(ship => bo.get(ship).int_at("id"))
+    ids = ships.map(ship => id_of(ship))
     for (client, status) in [(bo, 400), (job.captain.client, 403), (outsider.client, 404)] {
       path = "{job.path}/accept-pending?last_id={ids[0]}"
       expect client.post(path, cutoff_body("2027-01-31")).status() == status
@@ -58,9 +58,7 @@ test "last_id and draft are refused in a write's URL, and a read still takes a p
     expect bo.post("{job.path}/certificates?draft=true", january).status() == 400
     expect bo.get("{job.path}/certificates").int_at("items.size") == 0
 
-    pending = bo.get("{job.path}/stoppages?status=pending")
-    expect pending.int_at("items.size") == 2
-    expect pending.int_at("items.0.id") == ids[1] and pending.int_at("items.1.id") == ids[2]
+    expect ids_at(bo.get("{job.path}/stoppages?status=pending"), "items") == [ids[1], ids[2]]
   })
 }
 

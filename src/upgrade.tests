@@ -45,7 +45,7 @@ test "a breakdown that a captain once withdrew stays withdrawn, and its contract
     ann = Person { id: 2, client: with_token("ann", "token of Ann") }
     bo = Person { id: 3, client: with_token("bo", "token of Bo") }
     job = Job { path: "/contracts/1", captain: ann, engineer: bo }
-    expect ann.client.get("{job.path}/statement").json_at("award")
+    expect job.statement().json_at("award")
       == `{"stopped_minutes":{"port":240,"contractor":0,"weather":0,"total":240},`
         + `"waiting_pay":4800.00,"extra_minutes":240,`
         + `"deadline":"2027-04-01T04:00:00Z","completion_date":"2027-04-01"}`
@@ -55,7 +55,7 @@ test "a breakdown that a captain once withdrew stays withdrawn, and its contract
     expect bo.withdraw(breakdown).status() == 409 and job.accept(breakdown).status() == 409
 
     expect job.accept(job.log("passing_ship", "01-11T08:00", "01-11T09:00")).status() == 200
-    expect bo.client.get("{job.path}/statement").json_at("award.waiting_pay") == "6000.00"
+    expect job.pay() == "6000.00"
   })
 }
 
