@@ -3,29 +3,11 @@ import keys
 import random
 import sim
 import server/scenarios
-import ./scenes {
-  account_body, add_job, admin, amendment_body, certificate_body, contract_body, cutoff_body,
-  season_body, stoppage_body, terms_body, test_keys, with_server,
-}
+import ./scenes { Job, add_job, add_person, admin, test_keys, with_server }
+import ./writes { Write, routes_that_write, write_to }
 
 with scenarios
 with Keys, keys.KeyChecks = test_keys()
-
-// Returns the body that would serve a captain best, if the route let them in.
-fn body_for(pattern: Str) -> Text {
-  match pattern.trim_prefix("/contracts/:contract/") {
-    "/accounts" => account_body("spare", "staff")
-    "/contracts" => contract_body()
-    "seats/:account" => `{"post":"engineer"}`
-    "terms" => amendment_body("2027-01-01", terms_body(["port", "weather", "contractor"], "9000"))
-    "closed-seasons" => season_body("2027-04-01", "2027-06-30")
-    "stoppages" => stoppage_body("passing_ship", "01-10T00:00", "01-10T08:00")
-    "stoppages/:id/dispute" => `{"reason":"The vessel was working."}`
-    "accept-pending" => cutoff_body("2027-01-31")
-    "certificates" => certificate_body("2027-01-31")
-    else => ""
-  }
-}
 
 // The dredger waits for eight hours, and some of those are logged as breakdowns. The engineer only
 // accepts and disputes them. The routes come from the server, so a new one is tried too.
@@ -33,11 +15,11 @@ test "nothing that captains send makes a logged breakdown earn pay" (seed: sim.S
   set_time_limit(120s)
   var rng = random.new(u64(seed))
   with_server(() => {
-    job = add_job()
+    (job, staff) = (add_job(), add_person("staff", "staff"))
     mate = job.with_second_captain().captain
     expect job.accept(job.log("passing_ship", "01-10T00:00", "01-10T08:00")).status() == 200
 
-    var writes = scenarios.served_routes().filter(((method, _)) => method != "GET")
+    var routes = routes_that_write()
     var breakdowns = List<Text>(), broken_hours = Set<Int>()
     for _ in 0..4 {
       hour = rng.below(8)
@@ -50,14 +32,10 @@ test "nothing that captains send makes a logged breakdown earn pay" (seed: sim.S
       }
 
       captain = if rng.below(2) == 0 { job.captain } else { mate }
-      rng.shuffle(edit writes)
-      for (method, pattern) in writes {
-        path = pattern
-          .replace("/contracts/:contract/stoppages/:id", breakdown)
-          .replace("/contracts/:contract", job.path)
-          .replace(":account", "{captain.id}")
-          .replace(":id", "{job.engineer.id}")
-        expect captain.client.call(method, path, body_for(pattern)).status() < 500
+      rng.shuffle(edit routes)
+      for (method, pattern) in routes {
+        write = write_to(method, pattern, Job { ..job, captain }, staff, breakdown)
+        expect Write { ..write, by: captain }.call().send().status() < 500
       }
 
       expect job.pay() == "{(8 - broken_hours.size) * 1200}.00"
