@@ -9,6 +9,29 @@ import ./scenes { add_job, admin, contract_body, terms_body, test_keys, with_ser
 with scenarios
 with Keys, keys.KeyChecks = test_keys()
 
+test "someone on a contract who may not use a route is told who may" {
+  with_server(() => {
+    job = add_job()
+    (ship, breakdown) = (job.log_as("passing_ship", :pending), job.log_as("breakdown", :disputed))
+    (captain, engineer) = (job.captain.client, job.engineer.client)
+    for (client, path, who) in [
+      (engineer, "{job.path}/terms", "only staff may do that"),
+      (engineer, "{job.path}/stoppages", "only a captain may do that"),
+      (captain, "{ship}/accept", "only an engineer may do that"),
+      (admin(), "{ship}/withdraw", "only a captain or an engineer may do that"),
+      (engineer, "{ship}/withdraw", "only a captain may do that"),
+      (
+        captain,
+        "{breakdown}/withdraw",
+        "only an engineer who didn't log it may withdraw a breakdown",
+      ),
+    ] {
+      refusal = client.post(path, "")
+      expect refusal.status() == 403 and refusal.text_at("error") == who
+    }
+  })
+}
+
 fn set_up_contract(name: Str) -> Customer {
   job = add_job(name)
   spare = job.with_second_engineer().engineer

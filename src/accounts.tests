@@ -20,6 +20,12 @@ test "only staff hand out tokens, and a new token ends the last one" {
   })
 }
 
+test "there's no token for an account that doesn't exist" {
+  with_server(() => {
+    expect admin().post("/accounts/9999/token", "").status() == 404
+  })
+}
+
 test "staff see every account, whoever added it, and nothing of its token" {
   with_server(() => {
     (_, bo, cy) = (add_person("Ann"), add_person("Bo"), add_person("Cy", "staff"))

@@ -2,7 +2,7 @@
 import keys
 import tasks
 import server/scenarios { Reply }
-import ./scenes { Job, add_job, admin, keyed, terms_body, test_keys, with_server }
+import ./scenes { Job, add_job, admin, id_of, ids_at, keyed, terms_body, test_keys, with_server }
 
 with scenarios
 with Keys, keys.KeyChecks = test_keys()
@@ -117,6 +117,39 @@ test "a stoppage is divided at the port's midnight, and the odd cent is shown as
     expect april.json_at("period") == worth(1, "16.67") and april.json_at("corrections") == "[]"
     expect april.json_at("rounding") == "-0.01" and april.json_at("net") == worth(1, "16.66")
     expect april.json_at("to_date.waiting_pay") == "33.33"
+  })
+}
+
+test "a ship that was logged twice is paid through one copy while the other is disputed" {
+  with_server(() => {
+    job = add_job(year: 2026)
+    a = job.log("passing_ship", "01-10T08:00", "01-10T12:00")
+    b = job.log("passing_ship", "01-10T08:00", "01-10T12:00")
+    expect job.dispute(a).status() == 200
+    expect job.accept_pending("2026-01-31").json_at("accepted") == "[{id_of(b)}]"
+
+    january = issued(job, "2026-01-31")
+    expect january.json_at("net") == worth(240, "4800.00")
+    expect ids_at(january, "disputed.stoppages") == [id_of(a)]
+    expect january.json_at("disputed.if_accepted") == january.json_at("to_date")
+  })
+}
+
+test "an engineer certifies what they logged as a captain, but only what another has accepted" {
+  with_server(() => {
+    job = add_job(year: 2026)
+    expect job.accept(job.log("passing_ship", "01-10T08:00", "01-10T12:00")).status() == 200
+    b = job.log("passing_ship", "01-11T08:00", "01-11T12:00")
+    expect job.seat(job.captain, "engineer").status() == 204
+    promoted = Job { ..job, engineer: job.captain }
+    accepted = promoted.accept_pending("2026-01-31")
+    expect accepted.status() == 200 and accepted.body == `{"accepted":[]}`
+
+    january = issued(promoted, "2026-01-31")
+    expect january.int_at("issued_by") == job.captain.id
+    expect january.json_at("net.waiting_pay") == "4800.00"
+    expect ids_at(january, "pending.stoppages") == [id_of(b)]
+    expect january.json_at("pending.if_accepted.waiting_pay") == "9600.00"
   })
 }
 

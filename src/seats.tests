@@ -36,6 +36,15 @@ test "only staff give out seats, one to a person, and take none themselves" {
   })
 }
 
+test "a seat that has been removed can't be removed again" {
+  with_server(() => {
+    job = add_job(year: 2026)
+    seat = "{job.path}/seats/{job.captain.id}"
+    expect admin().delete(seat).status() == 204
+    expect admin().delete(seat).status() == 404
+  })
+}
+
 test "a write that races with a change of post is saved whole, or refused" {
   with_server(() => {
     job = add_job()

@@ -54,6 +54,28 @@ test "a stoppage is whole minutes, in the past, from the port's first midnight o
   })
 }
 
+test "a note and a reason have up to 2,000 characters, however many bytes those take" {
+  with_server(() => {
+    job = add_job(year: 2026)
+    (longest, too_long) = ("é".repeat(2000), "é".repeat(2001))
+    replies = [longest, too_long].map(
+      note => job.captain.client.post(
+        "{job.path}/stoppages",
+        stoppage_body("passing_ship", "01-10T08:00", "01-10T12:00", note, job.year),
+      )
+    )
+    expect replies[0].status() == 201 and replies[1].status() == 400
+    logged = "{job.path}/stoppages/{replies[0].int_at("id")}"
+    expect admin().get(logged).text_at("note") == longest
+
+    expect job.dispute(logged, too_long).status() == 400
+    expect admin().get(logged).text_at("status") == "pending"
+    expect job.dispute(logged, longest).status() == 200
+    decisions = admin().get("{logged}/decisions")
+    expect decisions.int_at("items.size") == 1 and decisions.text_at("items.0.reason") == longest
+  })
+}
+
 test "a retry doesn't log twice, even if a reply is lost" {
   with_server(() => {
     job = add_job()

@@ -62,6 +62,19 @@ test "last_id and draft are refused in a write's URL, and a read still takes a p
   })
 }
 
+test "a read ignores a parameter that it doesn't know, but refuses a bad value for one it does" {
+  with_server(() => {
+    job = add_job(year: 2026)
+    ship = job.log("passing_ship", "01-10T08:00", "01-10T12:00")
+    expect job.accept(ship).status() == 200
+    expect admin().get("{job.path}/statement?through=2026-01-05").body == job.statement().body
+
+    misspelled = admin().get("{job.path}/stoppages?staus=pending")
+    expect misspelled.status() == 200 and ids_at(misspelled, "items") == [id_of(ship)]
+    expect admin().get("{job.path}/stoppages?status=lost").status() == 400
+  })
+}
+
 // `spoiled` are forms of the write that each have something which its route has no use for.
 fn check_refused(write: Write, spoiled: [Write]) {
   outsider = add_person("outsider")
