@@ -3,7 +3,7 @@
 over. It compares how much Postgres read, since the times depend on what else is running."""
 import time
 
-from service import add_person, ok, run_sql, with_server
+from service import add_contract, add_person, add_ships, ok, run_sql, with_server
 
 SHIPS = 30_000
 
@@ -18,30 +18,18 @@ def argue(contract, captain, engineer):
 
 
 def accept_backlog(is_argued):
-    contract_id = ok("POST", "/contracts", {
-        "name": "Backlog", "currency": "USD", "time_zone": "UTC",
-        "starts_on": "2026-01-01", "due_on": "2026-03-31",
-        "terms": {
-            "precedence": ["contractor", "weather", "port"],
-            "port_pay_per_hour": 1200, "port_earns_time": True,
-            "weather_pay_per_hour": 0, "weather_earns_time": True,
-        },
-    })["id"]
-    contract = f"/contracts/{contract_id}"
+    contract = add_contract("2026-01-01", "2026-03-31")
     (ann, captain), (_, engineer) = add_person(contract, "captain"), add_person(contract, "engineer")
     if is_argued:
         argue(contract, captain, engineer)
 
-    ids = run_sql(f"""
-        insert into stoppage (contract_id, kind, starts_at, ends_at, note, logged_by)
-        select {contract_id}, 'passing_ship', start, start + interval '5 min', '', {ann}
-        from generate_series(1, {SHIPS}) n,
-          lateral (select timestamptz '2026-02-01Z' + n * interval '10 min' as start) ship
-        returning id""")
+    # The argued stoppage has id 1.
+    ids = range(2, 2 + SHIPS)
+    add_ships(contract, ann, ids, "2026-02-01")
     began = time.monotonic()
     reply = ok("POST", f"{contract}/accept-pending", {"through": "2026-12-31"}, engineer)
     print(f"{SHIPS} accepted in {time.monotonic() - began:.1f} s")
-    assert reply["accepted"] == [int(it) for it in ids]
+    assert reply["accepted"] == list(ids)
 
 
 def pages_read_to_accept(is_argued):

@@ -4,29 +4,14 @@ contract."""
 import time
 from concurrent.futures import ThreadPoolExecutor
 
-from service import add_person, call, ok, run_sql, with_server
+from service import add_contract, add_person, add_ships, call, ok, with_server
 
 
 def add_backlog(ids):
     """Adds a contract with a pending five-minute ship for each id, and returns its path."""
-    contract_id = ok("POST", "/contracts", {
-        "name": "Backlog", "currency": "USD", "time_zone": "UTC",
-        "starts_on": "2020-01-01", "due_on": "2029-12-31",
-        "terms": {
-            "precedence": ["contractor", "weather", "port"],
-            "port_pay_per_hour": 1200, "port_earns_time": True,
-            "weather_pay_per_hour": 0, "weather_earns_time": True,
-        },
-    })["id"]
-    contract = f"/contracts/{contract_id}"
+    contract = add_contract()
     captain, _ = add_person(contract, "captain")
-    run_sql(f"""
-        insert into stoppage (id, contract_id, kind, starts_at, ends_at, note, logged_by)
-        select {ids.start} + n, {contract_id}, 'passing_ship',
-          timestamptz '2023-01-01Z' - n * interval '10 min',
-          timestamptz '2023-01-01Z' - n * interval '10 min' + interval '5 min',
-          repeat('x', 2000), {captain}
-        from generate_series(0, {len(ids) - 1}) n""")
+    add_ships(contract, captain, ids, "2023-01-01", minutes_apart=-10, note="x" * 2000)
     return contract
 
 

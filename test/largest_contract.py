@@ -7,7 +7,7 @@ from collections import Counter
 from concurrent.futures import ThreadPoolExecutor
 from datetime import date, timedelta
 
-from service import add_person, call, ok, run_sql, with_server
+from service import add_contract, add_person, call, id_of, ok, run_sql, with_server
 
 SEEDED = 49_980
 
@@ -22,11 +22,11 @@ def fill_until_refused(path, room, body_for):
     assert call("POST", path, body_for(room))[0] == 409
 
 
-def seed_stoppages(contract_id, captain, engineer):
+def seed_stoppages(contract, captain, engineer):
     """Each lasts 30 minutes and starts 20 after the last, which makes two lines of each."""
     run_sql(f"""
         insert into stoppage (contract_id, kind, starts_at, ends_at, note, logged_by, status)
-        select {contract_id}, (array['passing_ship', 'breakdown', 'rough_water'])[n % 3 + 1],
+        select {id_of(contract)}, (array['passing_ship', 'breakdown', 'rough_water'])[n % 3 + 1],
           timestamptz '2020-01-01Z' + n * interval '20 min',
           timestamptz '2020-01-01Z' + n * interval '20 min' + interval '30 min',
           repeat('x', 2000), {captain}, 'accepted'
@@ -84,11 +84,7 @@ def check():
         "weather_pay_per_hour": 0,
         "weather_earns_time": False,
     }
-    contract_id = ok("POST", "/contracts", {
-        "name": "Long job", "currency": "USD", "time_zone": "UTC",
-        "starts_on": "2020-01-01", "due_on": "2029-12-31", "terms": terms,
-    })["id"]
-    contract = f"/contracts/{contract_id}"
+    contract = add_contract(terms=terms)
     captains = [add_person(contract, "captain") for _ in range(4)]
     engineer, engineer_token = add_person(contract, "engineer")
 
@@ -104,7 +100,7 @@ def check():
     fill_until_refused(f"{contract}/closed-seasons", 1000, season)
     for n in range(1, 999):
         ok("POST", f"{contract}/certificates", nth_day(n), engineer_token)
-    seed_stoppages(contract_id, captains[0][0], engineer)
+    seed_stoppages(contract, captains[0][0], engineer)
 
     swell = {"kind": "rough_water", "starts_at": "2023-01-01T00:00:00Z", "ends_at": "2023-01-01T01:00:00Z"}
     with ThreadPoolExecutor(len(captains)) as pool:
