@@ -2,6 +2,7 @@
 """Fills one contract to every quota, has several captains race for its last places, and checks the
 statement and the last certificates. Most stoppages go in through psql, since logging them one at a
 time would take minutes."""
+import json
 import time
 from collections import Counter
 from concurrent.futures import ThreadPoolExecutor
@@ -12,14 +13,21 @@ from service import add_contract, add_person, call, id_of, ok, run_sql, with_ser
 SEEDED = 49_980
 
 
-def fill_until_refused(path, room, body_for):
+def check_over_quota(reply, what):
+    status, body = reply
+    assert (status, json.loads(body)) == (
+        409, {"error": f"the contract has no room for more {what}", "code": "over_quota"}
+    ), reply
+
+
+def fill_until_refused(path, room, what, body_for):
     """Four callers race for the last place. They send the same row, so it doesn't matter who wins."""
     for n in range(room - 1):
         ok("POST", path, body_for(n))
     with ThreadPoolExecutor(4) as pool:
         statuses = Counter(pool.map(lambda _: call("POST", path, body_for(room - 1))[0], range(4)))
     assert statuses == {201: 1, 409: 3}, statuses
-    assert call("POST", path, body_for(room))[0] == 409
+    check_over_quota(call("POST", path, body_for(room)), what)
 
 
 def seed_stoppages(contract, captain, engineer):
@@ -71,6 +79,7 @@ def check_last_certificates(contract, token, award):
     assert len(last["disputed"]["stoppages"]) == 50_000
     assert last["net"]["waiting_pay"] == -award["waiting_pay"]
 
+    check_over_quota(call("POST", path, {"through": "2023-03-31"}, token), "certificates")
     for through, status in [("2023-03-31", 409), ("2999-12-31", 400)]:
         assert call("POST", path, {"through": through}, token)[0] == status
         assert call("GET", f"{contract}/draft-certificate?through={through}")[0] == status
@@ -88,7 +97,7 @@ def check():
     captains = [add_person(contract, "captain") for _ in range(4)]
     engineer, engineer_token = add_person(contract, "engineer")
 
-    fill_until_refused(f"{contract}/terms", 199, lambda n: {
+    fill_until_refused(f"{contract}/terms", 199, "amendments", lambda n: {
         "effective_on": str(date(2020, 1, 2) + timedelta(3 * n)), "terms": terms,
     })
 
@@ -97,7 +106,7 @@ def check():
         day = str(date(2030, 1, 1) + timedelta(2 * n))
         return {"name": "Herring", "first_day": day, "last_day": day}
 
-    fill_until_refused(f"{contract}/closed-seasons", 1000, season)
+    fill_until_refused(f"{contract}/closed-seasons", 1000, "closed seasons", season)
     for n in range(1, 999):
         ok("POST", f"{contract}/certificates", nth_day(n), engineer_token)
     seed_stoppages(contract, captains[0][0], engineer)
@@ -108,6 +117,7 @@ def check():
             lambda n: call("POST", f"{contract}/stoppages", swell, captains[n % 4][1])[0], range(30)
         ))
     assert statuses == {201: 20, 409: 10}, statuses
+    check_over_quota(call("POST", f"{contract}/stoppages", swell, captains[0][1]), "stoppages")
 
     began = time.monotonic()
     statement = ok("GET", f"{contract}/statement", token=engineer_token)

@@ -84,8 +84,9 @@ def add_ships(contract, captain, ids, first_day, minutes_apart=10, note=""):
           select timestamptz '{first_day}Z' + n * interval '{minutes_apart} min' as start) ship""")
 
 
-def with_server(check):
-    server = subprocess.Popen([os.environ["PROGRAM"]], env={**os.environ, "ADMIN_TOKEN": ADMIN})
+def with_server(check, admin_token=ADMIN):
+    settings = {**os.environ, "ADMIN_TOKEN": admin_token}
+    server = subprocess.Popen([os.environ["PROGRAM"]], env=settings)
     try:
         wait_for_server()
         check()
