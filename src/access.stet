@@ -1,6 +1,6 @@
 // Who is calling, and which rows they may reach. The parts share their private names, so that no
 // other module can make a caller, or get at a table without one.
-part access/sign_in, access/replaced_tokens, access/callers, access/tables
+part access/sign_in, access/replaced_tokens, access/writes, access/callers, access/tables
 
 import error
 import json { Json }

@@ -1,16 +1,6 @@
-// What each caller may do. A handler names one as its first parameter.
+// What each caller may do. A handler names one as its first parameter. Those that write are
+// all let in by `admit_write`.
 part of access
-
-// No write reads its query string, so whatever its sender meant by one would be ignored. A caller
-// checks this last, so that someone who may not use the route is told just that.
-fn refuse_query(request: http.Request) {
-  (_, query) = request.target().cut('?')
-  error.check(
-    (query else "").is_empty(),
-    "a write takes no parameters in its URL",
-    code: "has_query",
-  )
-}
 
 data Anywhere { request: http.Request }
 
@@ -20,9 +10,7 @@ pub check StaffWriter {}
 pub StaffWriter is verbs.Caller<Bearer> {
   checks = ["staff"]
   fn admit(take by: Staff<Bearer>, given: Anywhere, edit tx: Tx) -> StaffWriter {
-    hold_token(edit tx, by.id)
-    refuse_query(given.request)
-    StaffWriter {}
+    admit_write(edit tx, by.id, given.request, _ => StaffWriter {})
   }
 }
 
@@ -55,49 +43,47 @@ fn admit_reader(edit tx: Tx, user: MaybeStaff<Bearer>, id: Int) -> Reader {
   Reader { contract, account, post }
 }
 
-fn admit_writer(edit tx: Tx, user: MaybeStaff<Bearer>, id: Int) -> Reader {
-  hold_token(edit tx, user.caller.id)
-  admit_reader(edit tx, user, id)
-}
+// Those who write to the contract in the path. Staff keep the record of what both sides agreed to.
+pub type Registrar = Acting<AsStaff>
+pub type Captain = Acting<AsCaptain>
+pub type Engineer = Acting<AsEngineer>
 
-// Staff, who keep the record of what both sides agreed to, acting on the contract in the path.
-pub check Registrar { pub readonly reader: Reader }
+pub check Acting<As> { pub readonly reader: Reader }
 
-pub Registrar is verbs.Caller<Bearer> {
-  checks = ["on the contract", "staff"]
-  fn admit(take by: MaybeStaff<Bearer>, given: InContract, edit tx: Tx) -> Registrar {
-    reader = admit_writer(edit tx, by, given.contract)
-    if by.staff is none { fail error.forbidden("only staff may do that") }
-    refuse_query(given.request)
-    Registrar { reader }
+pub Acting<As: InCapacity> is verbs.Caller<Bearer> {
+  checks = ["on the contract", As.capacity.name]
+  fn admit(take by: MaybeStaff<Bearer>, given: InContract, edit tx: Tx) -> Acting<As> {
+    admit_write(edit tx, by.caller.id, given.request, same_tx => {
+      reader = admit_reader(edit same_tx, by, given.contract)
+      check_capacity(As.capacity, by, reader)
+      Acting<As> { reader }
+    })
   }
 }
 
-// A captain on the contract in the path.
-pub check Captain { pub readonly reader: Reader }
+type Capacity = staff | captain | engineer
 
-pub Captain is verbs.Caller<Bearer> {
-  checks = ["on the contract", "captain"]
-  fn admit(take by: MaybeStaff<Bearer>, given: InContract, edit tx: Tx) -> Captain {
-    reader = admit_writer(edit tx, by, given.contract)
-    if reader.post != :captain { fail error.forbidden("only a captain may do that") }
-    refuse_query(given.request)
-    Captain { reader }
+fn check_capacity(needed: Capacity, by: MaybeStaff<Bearer>, reader: Reader) {
+  match needed {
+    :staff => if by.staff is none { fail error.forbidden("only staff may do that") }
+    :captain => if reader.post != :captain { fail error.forbidden("only a captain may do that") }
+    :engineer => if reader.post != :engineer {
+      fail error.forbidden("only an engineer may do that")
+    }
   }
 }
 
-// An engineer on the contract in the path.
-pub check Engineer { pub readonly reader: Reader }
+// Each capacity is also a type, so that a captain can't be passed where an engineer is needed.
+trait InCapacity { const capacity: Capacity }
 
-pub Engineer is verbs.Caller<Bearer> {
-  checks = ["on the contract", "engineer"]
-  fn admit(take by: MaybeStaff<Bearer>, given: InContract, edit tx: Tx) -> Engineer {
-    reader = admit_writer(edit tx, by, given.contract)
-    if reader.post != :engineer { fail error.forbidden("only an engineer may do that") }
-    refuse_query(given.request)
-    Engineer { reader }
-  }
-}
+type AsStaff {}
+pub AsStaff is InCapacity { capacity = :staff }
+
+type AsCaptain {}
+pub AsCaptain is InCapacity { capacity = :captain }
+
+type AsEngineer {}
+pub AsEngineer is InCapacity { capacity = :engineer }
 
 // Withdrawing a breakdown can only cost the port, so that's the port's decision.
 table may_withdraw(post: Post, kind: Kind, is_their_own: Bool) -> Bool {
@@ -115,17 +101,21 @@ pub check Withdrawer { pub readonly reader: Reader, pub readonly stoppage: Int }
 pub Withdrawer is verbs.Caller<Bearer> {
   checks = ["on the contract", "may withdraw the stoppage"]
   fn admit(take by: MaybeStaff<Bearer>, given: AtStoppage, edit tx: Tx) -> Withdrawer {
-    reader = admit_writer(edit tx, by, given.contract)
-    post = reader.post else fail error.forbidden("only a captain or an engineer may do that")
-    logged = error.found(tx.find<Logged>(stoppages(reader), given.id))
-    if not may_withdraw(post, logged.kind, logged.logged_by == reader.account) {
-      fail error.forbidden(match logged.kind {
-        :breakdown => "only an engineer who didn't log it may withdraw a breakdown"
-        else => "only a captain may do that"
-      })
-    }
-
-    refuse_query(given.request)
-    Withdrawer { reader, stoppage: logged.id }
+    admit_write(edit tx, by.caller.id, given.request, same_tx => {
+      admit_withdrawer(edit same_tx, admit_reader(edit same_tx, by, given.contract), given.id)
+    })
   }
+}
+
+fn admit_withdrawer(edit tx: Tx, reader: Reader, id: Int) -> Withdrawer {
+  post = reader.post else fail error.forbidden("only a captain or an engineer may do that")
+  logged = error.found(tx.find<Logged>(stoppages(reader), id))
+  if not may_withdraw(post, logged.kind, logged.logged_by == reader.account) {
+    fail error.forbidden(match logged.kind {
+      :breakdown => "only an engineer who didn't log it may withdraw a breakdown"
+      else => "only a captain may do that"
+    })
+  }
+
+  Withdrawer { reader, stoppage: logged.id }
 }
