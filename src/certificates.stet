@@ -12,10 +12,11 @@ import ./access { Bearer, Engineer, Reader }
 import ./calendar { Day, day_after, minute_at }
 import ./contracts { Contract }
 import ./figures { Figures }
-import ./statement { AwardView, SetAsideView }
+import ./records
 import ./terms { Money }
 import ./timeline { Record }
 import ./valuation { Earlier, value }
+import ./views { AwardView, SetAsideView }
 
 pub fn add_routes(edit router: http.Router<Bearer>) {
   // A certificate is worked out inside its transaction, which for the largest contract comes close
@@ -80,13 +81,7 @@ fn load_basis(reader: Reader, edit tx: Tx, through: Day, now: Moment) -> Basis {
     "select billed from {access.certificates(reader)} order by number desc limit 1"
   )
   billed = latest?.value else Billed { periods: [] }
-  Basis {
-    contract,
-    record: statement.load_record(reader, edit tx, contract),
-    issued,
-    billed,
-    through,
-  }
+  Basis { contract, record: records.load(reader, edit tx, contract), issued, billed, through }
 }
 
 fn check_is_next(contract: Contract, issued: [Summary], through: Day, now: Moment) {

@@ -1,23 +1,20 @@
 // The statement is worked out afresh for each request, so it can't disagree with the log.
 import json { Json }
-import time { Date, Timestamp }
+import time { Timestamp }
 import server/db { Tx }
 import server/http
 import server/verbs { Verbs }
 import ./access { Bearer, Reader }
-import ./amendments
-import ./award { Award, SetAside, assigned_to, length, settle }
-import ./calendar { Calendar, instant }
+import ./award { assigned_to, length, settle }
+import ./calendar { instant }
 import ./certificates
 import ./contracts { Contract }
-import ./dated
-import ./figures { Figures, StoppedMinutes, is_difference, is_total }
-import ./log_book { Entry, Kind }
+import ./figures { Figures, is_difference, is_total }
 import ./minutes { end_of_time }
-import ./seasons
-import ./stoppages
+import ./records
 import ./terms { Cause, Money }
 import ./timeline { Line, Record }
+import ./views { AwardView, SetAsideView, is_minute, shows_award, shows_entries }
 
 pub fn add_routes(edit router: http.Router<Bearer>) {
   router.read("GET /contracts/:contract/statement", show_statement)
@@ -31,14 +28,7 @@ fn show_statement(reader: Reader, request: http.Request) -> http.Response {
 
 fn load(reader: Reader, edit tx: Tx) -> (Contract, Record, List<Figures>) {
   contract = contracts.load(reader, edit tx)
-  (contract, load_record(reader, edit tx, contract), certificates.load_nets(reader, edit tx))
-}
-
-pub fn load_record(reader: Reader, edit tx: Tx, contract: Contract) -> Record {
-  local = contract.calendar()
-  schedule = dated.schedule_of(amendments.load_all(reader, edit tx), local)
-  closed = dated.closed_spans(seasons.load_all(reader, edit tx), local)
-  Record { entries: stoppages.load_entries(reader, edit tx), schedule, closed }
+  (contract, records.load(reader, edit tx, contract), certificates.load_nets(reader, edit tx))
 }
 
 data Statement is Json {
@@ -105,27 +95,6 @@ fn Statement.of(contract: Contract, record: Record, nets: [Figures]) -> Statemen
   }
 }
 
-// `completion_date` is the port's day that has the last minute before `deadline`.
-pub data AwardView {
-  stopped_minutes: StoppedMinutes,
-  waiting_pay: Money,
-  extra_minutes: Int,
-  deadline: Timestamp,
-  completion_date: Date,
-}
-
-pub fn AwardView.of(earned: Award, local: Calendar) -> AwardView {
-  claim shows_award(result, earned)
-
-  AwardView {
-    stopped_minutes: earned.figures.stopped_minutes,
-    waiting_pay: earned.figures.waiting_pay,
-    extra_minutes: earned.figures.extra_minutes,
-    deadline: instant(earned.deadline),
-    completion_date: local.date_of(earned.deadline - 1),
-  }
-}
-
 data LineView {
   starts_at: Timestamp,
   ends_at: Timestamp,
@@ -156,45 +125,7 @@ fn LineView.of(line: Line) -> LineView {
   }
 }
 
-pub data SetAsideView { stoppages: List<EntryView>, if_accepted: AwardView }
-
-pub fn SetAsideView.of(set_aside: SetAside, local: Calendar) -> SetAsideView {
-  SetAsideView {
-    stoppages: set_aside.entries.map(EntryView.of),
-    if_accepted: AwardView.of(set_aside.if_accepted, local),
-  }
-}
-
-pub data EntryView {
-  id: Int,
-  kind: Kind,
-  cause: Cause,
-  starts_at: Timestamp,
-  ends_at: Timestamp,
-  minutes: Int,
-}
-
-fn EntryView.of(entry: Entry) -> EntryView {
-  EntryView {
-    id: entry.id,
-    kind: entry.kind,
-    cause: entry.kind.cause,
-    starts_at: instant(entry.span.from),
-    ends_at: instant(entry.span.to),
-    minutes: entry.span.size(),
-  }
-}
-
 // ## For the claims
-
-spec fn is_minute(at: Timestamp, minute: Int) -> Bool { at.to_parts() == (minute * 60, 0) }
-
-spec fn shows_award(view: AwardView, earned: Award) -> Bool {
-  view.stopped_minutes == earned.figures.stopped_minutes
-    and view.waiting_pay == earned.figures.waiting_pay
-    and view.extra_minutes == earned.figures.extra_minutes
-    and is_minute(view.deadline, earned.deadline)
-}
 
 spec fn shows_line(view: LineView, line: Line) -> Bool {
   is_minute(view.starts_at, line.span.from)
@@ -206,10 +137,6 @@ spec fn shows_line(view: LineView, line: Line) -> Bool {
     and view.closed_season == line.facts.is_closed
     and view.pay_per_hour == line.remedy.pay_per_hour
     and view.extra_minutes == (if line.remedy.earns_time { view.minutes } else { 0 })
-}
-
-spec fn shows_entries(views: [EntryView], entries: [Entry]) -> Bool {
-  views.size == entries.size and every at in 0..views.size { views[at].id == entries[at].id }
 }
 
 proof fn same_sums(views: [LineView], lines: [Line]) {
