@@ -61,10 +61,10 @@ fn Statement.of(contract: Contract, record: Record, nets: [Figures]) -> Statemen
   }
 
   // Someone who checks the award against the lines that they were sent finds nothing amiss.
-  claim result.award.stopped_minutes.total == result.lines.sum(line => line.minutes)
-  claim result.award.extra_minutes == result.lines.sum(line => line.extra_minutes)
+  claim result.award.figures.value.stopped_minutes.total == result.lines.sum(line => line.minutes)
+  claim result.award.figures.value.extra_minutes == result.lines.sum(line => line.extra_minutes)
   claim -30
-    < result.award.waiting_pay.units * 60
+    < result.award.figures.value.waiting_pay.units * 60
       - result.lines.sum(line => line.minutes * line.pay_per_hour.units)
     <= 30
 

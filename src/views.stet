@@ -1,27 +1,20 @@
 // How an award, and the stoppages that are set aside, look in a statement and in a certificate.
+import format { Flat }
 import time { Date, Timestamp }
 import ./award { Award, SetAside }
 import ./calendar { Calendar, instant }
-import ./figures { StoppedMinutes }
+import ./figures { Figures }
 import ./log_book { Entry, Kind }
-import ./terms { Cause, Money }
+import ./terms { Cause }
 
 // `completion_date` is the port's day that has the last minute before `deadline`.
-pub data AwardView {
-  stopped_minutes: StoppedMinutes,
-  waiting_pay: Money,
-  extra_minutes: Int,
-  deadline: Timestamp,
-  completion_date: Date,
-}
+pub data AwardView { figures: Flat<Figures>, deadline: Timestamp, completion_date: Date }
 
 pub fn AwardView.of(earned: Award, local: Calendar) -> AwardView {
   claim shows_award(result, earned)
 
   AwardView {
-    stopped_minutes: earned.figures.stopped_minutes,
-    waiting_pay: earned.figures.waiting_pay,
-    extra_minutes: earned.figures.extra_minutes,
+    figures: Flat(earned.figures),
     deadline: instant(earned.deadline),
     completion_date: local.date_of(earned.deadline - 1),
   }
@@ -61,10 +54,7 @@ fn EntryView.of(entry: Entry) -> EntryView {
 pub spec fn is_minute(at: Timestamp, minute: Int) -> Bool { at.to_parts() == (minute * 60, 0) }
 
 pub spec fn shows_award(view: AwardView, earned: Award) -> Bool {
-  view.stopped_minutes == earned.figures.stopped_minutes
-    and view.waiting_pay == earned.figures.waiting_pay
-    and view.extra_minutes == earned.figures.extra_minutes
-    and is_minute(view.deadline, earned.deadline)
+  view.figures.value == earned.figures and is_minute(view.deadline, earned.deadline)
 }
 
 pub spec fn shows_entries(views: [EntryView], entries: [Entry]) -> Bool {
