@@ -38,14 +38,14 @@ data NewCertificate is Json { through: Day }
 
 fn issue(engineer: Engineer, edit tx: Tx, new: NewCertificate) -> Noted<db.NoNote, Int> {
   (reader, now) = (engineer.reader, Clock.now())
-  (draft, billed) = load_basis(reader, edit tx, new.through, now).draft()
+  draft = load_basis(reader, edit tx, new.through, now).draft()
   document =
     json.encode(Certificate { draft: Flat(draft), issued_by: reader.account, issued_at: now })
   tx.execute("""
     insert into {access.certificates_to_issue(engineer)}
       (contract_id, number, first_day, last_day, net, billed, document)
     values ({reader.contract}, {draft.number}, {draft.from}, {draft.through},
-      {AsText(draft.net)}, {AsText(billed)}, {document})
+      {AsText(draft.net)}, {AsText(BilledColumn { billed: draft.billed })}, {document})
     """)
   Noted { note: (), reply: draft.number }
 }
@@ -54,20 +54,24 @@ data WantedDraft is http.Query { through: Day }
 
 fn show_draft(reader: Reader, request: http.Request, wanted: WantedDraft) -> http.Response {
   basis = db.snapshot(tx => load_basis(reader, edit tx, wanted.through, Clock.now()))
-  http.json(200, request.compute(() => json.encode(basis.draft().0)))
+  http.json(200, request.compute(() => json.encode(basis.draft())))
 }
 
 // For each certificate so far, in order, its period as issued plus every correction to it. This is
 // saved with each new one, so that the next needn't read them all.
-data Billed { periods: List<Figures> }
-Billed is Json { is_saved = true }
+data BilledColumn { billed: List<Figures> }
+
+BilledColumn is Json {
+  is_saved = true
+  billed as "periods"
+}
 
 // All that the next certificate is worked out from.
 data Basis {
   contract: Contract,
   record: Record,
   issued: List<Summary>,
-  billed: Billed,
+  billed: List<Figures>,
   through: Day,
 }
 
@@ -77,10 +81,10 @@ fn load_basis(reader: Reader, edit tx: Tx, through: Day, now: Moment) -> Basis {
   issued = load_summaries(reader, edit tx)
   check_is_next(contract, issued, through, now)
 
-  latest = tx.one<AsText<Billed>>(
+  latest = tx.one<AsText<BilledColumn>>(
     "select billed from {access.certificates(reader)} order by number desc limit 1"
   )
-  billed = latest?.value else Billed { periods: [] }
+  billed = latest?.value.billed else []
   Basis { contract, record: records.load(reader, edit tx, contract), issued, billed, through }
 }
 
@@ -109,7 +113,8 @@ fn check_is_next(contract: Contract, issued: [Summary], through: Day, now: Momen
 
 data Certificate is Json { draft: Flat<Draft>, issued_by: Int, issued_at: Moment }
 
-data Draft is Json {
+// `billed` is saved with the certificate, and isn't shown.
+data Draft {
   number: Int,
   from: Day,
   through: Day,
@@ -120,22 +125,24 @@ data Draft is Json {
   net: Figures,
   disputed: SetAsideView,
   pending: SetAsideView,
+  billed: List<Figures> = [],
 }
+
+Draft is Json { skip billed }
 
 data CorrectionView { number: Int, change: Flat<Figures> }
 
-// Also returns what will have been billed once the draft is issued.
-fn Basis.draft(self) -> (Draft, Billed) {
+fn Basis.draft(self) -> Draft {
   local = @contract.calendar()
   earlier = List.filled_by(@issued.size, at => Earlier {
     until: local.minute_after(@issued[at].through),
     net: @issued[at].net.value,
-    billed: @billed.periods[at],
+    billed: @billed[at],
   })
 
   valued =
     value(@record, local.minute_after(@contract.due_on), earlier, local.minute_after(@through))
-  draft = Draft {
+  Draft {
     number: @issued.size + 1,
     from: if @issued.last() is some(last) { day_after(last.through) } else { @contract.starts_on },
     through: @through,
@@ -149,9 +156,8 @@ fn Basis.draft(self) -> (Draft, Billed) {
     net: valued.net,
     disputed: SetAsideView.of(valued.to_date.disputed, local),
     pending: SetAsideView.of(valued.to_date.pending, local),
+    billed: valued.billed,
   }
-
-  (draft, Billed { periods: valued.worth })
 }
 
 // ## Reading those that were issued

@@ -87,3 +87,14 @@ test "a contract from before certificates has nothing certified, and its first o
     expect bo.get("/contracts/1/certificates/1").body == first.body
   })
 }
+
+// Each certificate reads this from the last one, which an older build may have issued.
+test "what has been billed is saved in the form that it always had" {
+  with_old_database(() => {
+    bo = with_token("bo", "token of Bo")
+    expect bo.post("/contracts/1/certificates", `{"through":"2027-01-31"}`).status() == 201
+    saved = `{"periods": [{"waiting_pay": 4800.00, "extra_minutes": 240, `
+      + `"stopped_minutes": {"port": 240, "total": 240, "weather": 0, "contractor": 0}}]}`
+    expect test_db.rows("select billed::text from certificate") == [[saved]]
+  })
+}

@@ -12,11 +12,11 @@ pub data Earlier { until: Minute, net: Figures, billed: Figures }
 
 pub data Correction { number: Int, change: Figures }
 
-// `worth` has what each certificate's days are worth now, with the new one's last. Once that's
-// issued, these are what they've all been billed.
+// `billed` has each certificate's `billed` once the new one, which is last, has been issued. That's
+// just what its days are worth now.
 pub data Valuation {
   to_date: Settlement,
-  worth: List<Figures>,
+  billed: List<Figures>,
   period: Figures,
   corrections: List<Correction>,
   rounding: Money,
@@ -33,9 +33,9 @@ pub fn value(record: Record, due: Minute, earlier: [Earlier], until: Minute) -> 
   claim is_total(result.to_date.award.figures, earlier.map(it => it.net) + [result.net])
 
   // Each certificate's own days are valued by themselves, from where the one before it ends.
-  claim are_worth(result.worth, record, earlier.map(it => it.until) + [until])
-  claim result.worth.last() == result.period
-  claim are_corrections(result.corrections, earlier, result.worth)
+  claim are_worth(result.billed, record, earlier.map(it => it.until) + [until])
+  claim result.billed.last() == result.period
+  claim are_corrections(result.corrections, earlier, result.billed)
 
   to_date = settle(record, due, until)
   worth = divide(to_date.lines, earlier.map(it => it.until) + [until])
@@ -46,7 +46,7 @@ pub fn value(record: Record, due: Minute, earlier: [Earlier], until: Minute) -> 
   net = to_date.award.figures.minus(Figures.total(earlier.map(it => it.net)))
   corrected = Money.units(corrections.sum(it => it.change.waiting_pay.units))
   rounding = net.waiting_pay - period.waiting_pay - corrected
-  Valuation { to_date, worth, period, corrections, rounding, net }
+  Valuation { to_date, billed: worth, period, corrections, rounding, net }
 }
 
 // Nothing that captains do between a draft and its certificate raises what that awards.

@@ -24,7 +24,7 @@ fn record_of(kind: Kind, from: Minute, to: Minute, rate: Rate) -> Record {
 fn issue(edit earlier: List<Earlier>, record: Record, until: Minute) -> Valuation {
   valued = value(record, 1000, earlier, until)
   earlier.push(Earlier { until, net: valued.net, billed: valued.period })
-  for at, figures in valued.worth { earlier[at].billed = figures }
+  for at, figures in valued.billed { earlier[at].billed = figures }
   valued
 }
 
