@@ -1,5 +1,4 @@
 // The versions of a contract's terms. One is never edited: a later one takes its place.
-import error
 import json { Json }
 import sql { Row }
 import server/db { Tx }
@@ -10,6 +9,7 @@ import server/verbs { Verbs }
 import ./access { Bearer, Contracts, Reader, Registrar, Versions }
 import ./calendar { Day }
 import ./contracts
+import ./refusals { before_contract, over_quota }
 import ./terms { Terms }
 
 pub fn add_routes(edit router: http.Router<Bearer>) {
@@ -26,15 +26,8 @@ data Amendment is Json { effective_on: Day, terms: Terms }
 
 fn amend(registrar: Registrar, edit tx: Tx, new: Amendment) -> Created<Version> {
   contract = contracts.load(registrar.reader, edit tx)
-  error.check(
-    new.effective_on >= contract.starts_on,
-    "effective_on is before the contract's first day",
-    code: "before_contract",
-  )
-
-  if load_all(registrar.reader, edit tx).size >= max_versions {
-    fail error.conflict("the contract has no room for more amendments", code: "over_quota")
-  }
+  if new.effective_on < contract.starts_on { fail before_contract("effective_on") }
+  if load_all(registrar.reader, edit tx).size >= max_versions { fail over_quota("amendments") }
 
   versions = access.versions_to_add(registrar)
   Created(record(edit tx, versions, contract.id, new.effective_on, new.terms))

@@ -13,6 +13,7 @@ import ./calendar { Day, day_after, minute_at }
 import ./contracts { Contract }
 import ./figures { Figures }
 import ./records
+import ./refusals { before_contract, over_quota }
 import ./terms { Money }
 import ./timeline { Record }
 import ./valuation { Earlier, value }
@@ -89,11 +90,7 @@ fn load_basis(reader: Reader, edit tx: Tx, through: Day, now: Moment) -> Basis {
 }
 
 fn check_is_next(contract: Contract, issued: [Summary], through: Day, now: Moment) {
-  error.check(
-    through >= contract.starts_on,
-    "through is before the contract's first day",
-    code: "before_contract",
-  )
+  if through < contract.starts_on { fail before_contract("through") }
   error.check(
     contract.calendar().minute_after(through) <= minute_at(now),
     "through hasn't yet ended at the port",
@@ -104,9 +101,7 @@ fn check_is_next(contract: Contract, issued: [Summary], through: Day, now: Momen
     fail error.conflict("that day has already been certified", code: "already_certified")
   }
 
-  if issued.size >= max_certificates {
-    fail error.conflict("the contract has no room for more certificates", code: "over_quota")
-  }
+  if issued.size >= max_certificates { fail over_quota("certificates") }
 }
 
 // ## What a certificate says

@@ -8,10 +8,11 @@ import server/http
 import server/owned
 import server/verbs { Verbs }
 import ./access { Bearer, Engineer, Reader, Stoppages, Withdrawer }
-import ./calendar { Day, day_after }
+import ./calendar { Day, instant }
 import ./contracts
 import ./log_book { Status, may_become }
 import ./no_body { NoBody }
+import ./refusals { before_contract }
 import ./stoppages { Stoppage }
 
 pub fn add_routes(edit router: http.Router<Bearer>) {
@@ -76,15 +77,11 @@ data Acceptances is Json { accepted: List<Int> }
 fn accept_pending(engineer: Engineer, edit tx: Tx, cutoff: Cutoff) -> Acceptances {
   reader = engineer.reader
   contract = contracts.load(reader, edit tx)
-  error.check(
-    cutoff.through >= contract.starts_on,
-    "through is before the contract's first day",
-    code: "before_contract",
-  )
+  if cutoff.through < contract.starts_on { fail before_contract("through") }
 
   // Those that the engineer logged as a captain are left for another engineer.
   rows = access.stoppages_to_review(engineer)
-  end = contract.calendar().start_of(day_after(cutoff.through))
+  end = instant(contract.calendar().minute_after(cutoff.through)).moment()
   var chosen =
     rows.where("status = 'pending' and starts_at < {end} and logged_by <> {reader.account}")
   if cutoff.last_id is some(last_id) { chosen = chosen.where("id <= {last_id}") }

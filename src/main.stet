@@ -68,7 +68,7 @@ pub fn main() {
         request => access.sign_in(request, admin_token),
         http.json_errors,
         add_routes,
-        order: access.Refusals {},
+        order: access.RefusalOrder {},
       )
     }
   })

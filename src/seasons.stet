@@ -10,6 +10,7 @@ import server/verbs { Verbs }
 import ./access { Bearer, Reader, Registrar, Seasons }
 import ./calendar { Day }
 import ./no_body { NoBody }
+import ./refusals { over_quota }
 
 pub fn add_routes(edit router: http.Router<Bearer>) {
   router.change("POST /contracts/:contract/closed-seasons", add_season)
@@ -34,9 +35,7 @@ data NewSeason is Json { name: Name, first_day: Day, last_day: Day }
 
 fn add_season(registrar: Registrar, edit tx: Tx, new: NewSeason) -> Created<Season> {
   error.check(new.first_day <= new.last_day, "last_day is before first_day", code: "out_of_order")
-  if load_all(registrar.reader, edit tx).size >= max_seasons {
-    fail error.conflict("the contract has no room for more closed seasons", code: "over_quota")
-  }
+  if load_all(registrar.reader, edit tx).size >= max_seasons { fail over_quota("closed seasons") }
 
   Created(row.required(tx.execute_one<Season>("""
     insert into {access.seasons_to_change(registrar)} (contract_id, name, first_day, last_day)

@@ -14,6 +14,7 @@ import ./calendar { Instant, minute_at }
 import ./contracts
 import ./log_book { Entry, Kind, Status }
 import ./minutes { Span }
+import ./refusals { before_contract, over_quota }
 
 pub fn add_routes(edit router: http.Router<Bearer>) {
   router.change("POST /contracts/:contract/stoppages", log_stoppage)
@@ -45,14 +46,10 @@ fn log_stoppage(captain: Captain, edit tx: Tx, new: NewStoppage) -> Created<Stop
   (from, to) = (new.starts_at.moment(), new.ends_at.moment())
   error.check(from < to, "ends_at has to be after starts_at", code: "out_of_order")
   error.check(to <= Clock.now(), "ends_at is in the future", code: "in_the_future")
-  error.check(
-    from >= contract.calendar().start_of(contract.starts_on),
-    "starts_at is before the contract's first day",
-    code: "before_contract",
-  )
+  if from < contract.calendar().start_of(contract.starts_on) { fail before_contract("starts_at") }
 
   if row.required(tx.one<Int>("select count(*) from {access.stoppages(reader)}")) >= max_stoppages {
-    fail error.conflict("the contract has no room for more stoppages", code: "over_quota")
+    fail over_quota("stoppages")
   }
 
   Created(row.required(tx.execute_one<Stoppage>("""

@@ -35,9 +35,9 @@ pub fn account_to_replace_token(
 
 // The usual order of refusals, except that a write whose token has been replaced always gets 401.
 // The library would give 503 to one that had waited for over 3 s, and 409 to a repeat.
-pub data Refusals {}
+pub data RefusalOrder {}
 
-pub Refusals is http.Order<Bearer> {
+pub RefusalOrder is http.Order<Bearer> {
   fn answer(
     self,
     edit arrived: http.Arrived<Bearer>,
