@@ -6,7 +6,7 @@ import server/db
 import server/scenarios { Reply }
 import server/test_db
 import ./log_book { Status }
-import ./scenes { Job, add_job, admin, cutoff_body, id_of, ids_at, keyed, test_keys, with_server }
+import ./scenes { Job, add_job, admin, cutoff_body, id_of, ids_at, test_keys, with_server }
 import ./writes { saved_rows }
 
 with scenarios
@@ -28,21 +28,7 @@ fn lists(reply: Reply, stoppages: [Text]) -> Bool {
     and reply.body == json.object().put("accepted", stoppages.map(path => id_of(path))).finish()
 }
 
-// Adds 3,000 of five minutes each, which would be slow to log one at a time. Returns their ids.
-fn add_march_ships(job: Job) -> List<Int> {
-  contract = id_of(job.path)
-  with db.Pool = db.new_pool(), db.Db = test_db.of_scene() {
-    db.transaction(tx => tx.execute_all<Int>("""
-      insert into stoppage (contract_id, kind, starts_at, ends_at, note, logged_by)
-      select {contract}, 'passing_ship', start, start + interval '5 min', '', {job.captain.id}
-      from generate_series(timestamptz '2026-03-02Z', '2026-03-22T19:50Z', '10 min') as start
-      returning id
-      """))
-  }
-}
-
-test "two months are accepted and certified, and then late stoppages and a busy month" {
-  set_time_limit(120s)
+test "what's pending at the port's end of a month is accepted, and then certified" {
   with_server(() => {
     job = add_job(time_zone: "America/Los_Angeles", year: 2026)
     a = job.log("passing_ship", "01-10T08:00-08:00", "01-10T12:00-08:00")
@@ -67,31 +53,66 @@ test "two months are accepted and certified, and then late stoppages and a busy 
     expect january.json_at("net.waiting_pay") == "5400.00"
     expect january.int_at("net.extra_minutes") == 390
     expect january.json_at("pending.stoppages") == "[]"
-    expect january.int_at("disputed.stoppages.size") == 1
-    expect january.int_at("disputed.stoppages.0.id") == id_of(d)
+    expect ids_at(january, "disputed.stoppages") == [id_of(d)]
+  })
+}
 
-    h = job.log("passing_ship", "01-25T10:00-08:00", "01-25T10:30-08:00")
-    i = job.log("passing_ship", "01-05T10:00-08:00", "01-05T11:00-08:00")
-    expect lists(job.accept_pending("2026-02-28", id_of(h)), [g, h]) and status_of(i) == "pending"
+test "the next month takes in what was logged late, as far as last_id" {
+  with_server(() => {
+    job = add_job(time_zone: "America/Los_Angeles", year: 2026)
+    overnight = job.log("passing_ship", "01-31T23:00-08:00", "02-01T02:00-08:00")
+    swell = job.log("rough_water", "02-01T00:00-08:00", "02-01T01:00-08:00")
+    expect lists(job.accept_pending("2026-01-31"), [overnight])
+    expect job.certify("2026-01-31").status() == 201
+
+    late = job.log("passing_ship", "01-25T10:00-08:00", "01-25T10:30-08:00")
+    later = job.log("passing_ship", "01-05T10:00-08:00", "01-05T11:00-08:00")
+    expect lists(job.accept_pending("2026-02-28", id_of(late)), [swell, late])
+    expect status_of(later) == "pending"
+
     february = job.certify("2026-02-28")
     expect february.json_at("period.waiting_pay") == "1200.00"
     expect february.int_at("period.extra_minutes") == 120
     expect february.int_at("corrections.size") == 1 and february.int_at("corrections.0.number") == 1
     expect february.json_at("corrections.0.waiting_pay") == "600.00"
     expect february.int_at("corrections.0.extra_minutes") == 30
+  })
+}
 
-    expect job.dispute(a).status() == 200
-    call = keyed(job.engineer.client, "{job.path}/accept-pending", cutoff_body("2026-01-31"))
-    expect lists(call.send(), [i])
-    expect job.pay() == "4200.00"
-    j = job.log("passing_ship", "01-06T10:00-08:00", "01-06T11:00-08:00")
-    expect lists(call.send(), [i]) and status_of(j) == "pending"
+test "a certified month can be accepted again, which leaves a later dispute alone" {
+  with_server(() => {
+    job = add_job()
+    ship = job.log("passing_ship", "01-10T08:00", "01-10T12:00")
+    expect lists(job.accept_pending("2027-01-31"), [ship])
+    expect job.certify("2027-01-31").status() == 201 and job.dispute(ship).status() == 200
 
-    expect lists(job.accept_pending("2027-03-01"), [j])
+    late = job.log("passing_ship", "01-05T10:00", "01-05T11:00")
+    expect lists(job.accept_pending("2027-01-31"), [late]) and status_of(ship) == "disputed"
+    expect job.pay() == "1200.00"
+  })
+}
+
+// Adds 3,000 of five minutes each, which would be slow to log one at a time. Returns their ids.
+fn add_march_ships(job: Job) -> List<Int> {
+  contract = id_of(job.path)
+  with db.Pool = db.new_pool(), db.Db = test_db.of_scene() {
+    db.transaction(tx => tx.execute_all<Int>("""
+      insert into stoppage (contract_id, kind, starts_at, ends_at, note, logged_by)
+      select {contract}, 'passing_ship', start, start + interval '5 min', '', {job.captain.id}
+      from generate_series(timestamptz '2026-03-02Z', '2026-03-22T19:50Z', '10 min') as start
+      returning id
+      """))
+  }
+}
+
+test "a backlog of 3,000 is accepted in one request" {
+  set_time_limit(120s)
+  with_server(() => {
+    job = add_job(time_zone: "America/Los_Angeles", year: 2026)
     ships = add_march_ships(job)
     expect ships.size == 3000
     expect job.accept_pending("2026-03-31").json_at("accepted") == json.encode(ships)
-    expect job.pay() == "305400.00"
+    expect job.pay() == "300000.00"
   })
 }
 

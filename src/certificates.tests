@@ -2,7 +2,7 @@
 import keys
 import tasks
 import server/scenarios { Reply }
-import ./scenes { Job, add_job, admin, id_of, ids_at, keyed, terms_body, test_keys, with_server }
+import ./scenes { Job, add_job, admin, id_of, ids_at, terms_body, test_keys, with_server }
 
 with scenarios
 with Keys, keys.KeyChecks = test_keys()
@@ -237,9 +237,7 @@ test "when two engineers issue the same month at once, one of them gets 409" {
     expect replies.map(reply => reply.status()) == [201, 409] and replies[0].int_at("number") == 5
     expect read(jobs[0], "certificates/5").body == replies[0].body
 
-    june = keyed(jobs[0].engineer.client, "{jobs[0].path}/certificates", `{"through":"2026-06-30"}`)
-    (first, again) = (june.send(), june.send())
-    expect first.int_at("number") == 6 and again.status() == 201 and again.body == first.body
+    expect issued(jobs[0], "2026-06-30").int_at("number") == 6
     expect read(jobs[0], "certificates").int_at("items.size") == 6
   })
 }

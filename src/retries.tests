@@ -5,7 +5,7 @@ import server/scenarios { Call, Reply, TestClient }
 import ./log_book { Status }
 import ./scenes {
   Job, add_job, add_person, admin, amendment_body, certificate_body, contract_body, cutoff_body,
-  keyed, season_body, terms_body, test_keys, with_server, with_token,
+  keyed, season_body, stoppage_body, terms_body, test_keys, with_server, with_token,
 }
 import ./writes { for_each_write, saved_rows }
 
@@ -46,6 +46,15 @@ fn certificate(job: Job) -> Call {
 }
 
 fn count(path: Str) -> Int { admin().get(path).int_at("size") }
+
+test "a stoppage is logged once, even if a reply is lost" {
+  with_server(() => {
+    job = add_job()
+    ship = stoppage_body("passing_ship", "01-10T08:00", "01-10T09:00")
+    expect retried(keyed(job.captain.client, "{job.path}/stoppages", ship)).status() == 201
+    expect admin().get("{job.path}/stoppages").int_at("items.size") == 1
+  })
+}
 
 test "a decision is saved once, even if a reply is lost" {
   status = each(Status.accepted, :disputed, :withdrawn)
@@ -122,6 +131,18 @@ test "a late retry doesn't overturn a later dispute" {
     expect acceptance.send().status() == 200 and job.dispute(ship).status() == 200
     expect acceptance.send().status() == 200
     expect admin().get(ship).text_at("status") == "disputed"
+  })
+}
+
+test "a late retry doesn't accept what has been logged since" {
+  with_server(() => {
+    job = add_job()
+    _ = job.log_as("passing_ship", :pending)
+    expect bulk_acceptance(job).send().body == `{"accepted":[1]}`
+    later = job.log("passing_ship", "01-06T10:00", "01-06T11:00")
+    again = bulk_acceptance(job).send()
+    expect again.status() == 200 and again.body == `{"accepted":[1]}`
+    expect admin().get(later).text_at("status") == "pending"
   })
 }
 

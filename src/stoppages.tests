@@ -1,6 +1,6 @@
 import keys
 import server/scenarios
-import ./scenes { add_job, admin, keyed, stoppage_body, test_keys, with_server }
+import ./scenes { add_job, admin, stoppage_body, test_keys, with_server }
 
 with scenarios
 with Keys, keys.KeyChecks = test_keys()
@@ -73,15 +73,5 @@ test "a note and a reason have up to 2,000 characters, however many bytes those 
     expect job.dispute(logged, longest).status() == 200
     decisions = admin().get("{logged}/decisions")
     expect decisions.int_at("items.size") == 1 and decisions.text_at("items.0.reason") == longest
-  })
-}
-
-test "a retry doesn't log twice, even if a reply is lost" {
-  with_server(() => {
-    job = add_job()
-    call = keyed(job.captain.client, "{job.path}/stoppages", ship())
-    _ = simulate(only: [:lost_reply], () => call.send())
-    expect call.send().status() == 201
-    expect job.captain.client.get("{job.path}/stoppages").int_at("items.size") == 1
   })
 }
