@@ -25,20 +25,6 @@ test "an engineer may change their mind, and each decision is kept" {
   })
 }
 
-test "a captain withdraws a claim freely, and an engineer a breakdown once it's disputed" {
-  with_server(() => {
-    job = add_job()
-    swell = job.log("rough_water", "01-10T08:00", "01-10T09:00")
-    expect job.withdraw(swell).text_at("status") == "withdrawn"
-    expect job.accept(swell).status() == 409
-
-    breakdown = job.log("breakdown", "01-10T08:00", "01-10T09:00")
-    expect job.engineer.withdraw(breakdown).status() == 409
-    expect job.dispute(breakdown).status() == 200
-    expect job.engineer.withdraw(breakdown).status() == 200
-  })
-}
-
 test "each decision is saved or refused as NOTES.md says, for every kind and status" {
   with_server(() => {
     job = add_job()
@@ -52,7 +38,10 @@ test "each decision is saved or refused as NOTES.md says, for every kind and sta
           }
 
           stoppage = job.log_as(kind.name, from)
-          expect job.decide(kind.name, stoppage, to).status() == if is_allowed { 200 } else { 409 }
+          reply = job.decide(kind.name, stoppage, to)
+          expect reply.status() == if is_allowed { 200 } else { 409 }
+          if is_allowed { expect reply.text_at("status") == to.name }
+          if is_allowed and to is :withdrawn { expect job.accept(stoppage).status() == 409 }
           expect admin().get(stoppage).text_at("status")
             == (if is_allowed { to } else { from }).name
         }

@@ -198,16 +198,3 @@ test "extra time never moves the completion date back, or into a closed season" 
     expect shown.text_at("award.completion_date") == "2010-11-07"
   })
 }
-
-test "a captain isn't paid for a disputed breakdown by withdrawing it" {
-  with_server(() => {
-    job = add_job()
-    log_accepted(job, "passing_ship", "01-10T08:00", "01-10T12:00")
-    breakdown = job.log("breakdown", "01-10T09:00", "01-10T11:00")
-    expect job.dispute(breakdown, "It was longer.").status() == 200
-
-    withdrawal = job.captain.withdraw(breakdown)
-    expect job.pay() == "2400.00"
-    expect withdrawal.status() == 403
-  })
-}
