@@ -1,22 +1,25 @@
 # Who Pays for Dredging Delays
 
-An HTTP service on Postgres for dredging contracts. Captains log stoppages, and the port's engineer accepts or disputes them. The service assigns each stopped minute to the port, the contractor or the weather, and returns a statement with the waiting pay and a deadline that skips closed seasons. Engineers issue numbered payment certificates, which never change. NOTES.md has the rules, including those on which SPEC.md is silent.
+A dredger is a vessel that digs mud out of a harbor's channels. A port hires it from a contractor, and it costs money even while it stands still for a passing ship, rough water or a breakdown. The two sides argue over those delays, because the cause decides whether the port pays for the wait and whether the contractor gets longer to finish. Often two causes overlap, and extra time is no use in a closed season, when digging is barred to protect fish.
+
+This is an HTTP service on Postgres that settles those questions. The contractor's captains log stoppages, and the port's engineer accepts or disputes them. The service assigns each stopped minute to the port, the contractor or the weather, and returns a statement with the waiting pay and a deadline that skips closed seasons. The engineer then issues numbered payment certificates, which never change. The service's own staff, who take neither side, enter the contracts and their people.
+
+[What's checked](#whats-checked) says what is proved and what is only tested. NOTES.md has the rules that must always hold, and the finer points that this page leaves out.
 
 ## Running it
 
-It needs Postgres 14 or later to be installed.
+You need Stet, and Postgres 14 or later. These commands build the program, start it on a development database, and wait until it answers at http://127.0.0.1:8080.
 
     stet build
     export ADMIN_TOKEN=$(openssl rand -hex 16)
-    kit/bin/with-database tmp/main &
+    kit/bin/with-database tmp/main > server.log 2>&1 &
+    curl -sf --retry 60 --retry-delay 1 --retry-connrefused -o /dev/null 127.0.0.1:8080/healthz
 
-That serves http://127.0.0.1:8080 on a development database. In production, run the program by itself with `DATABASE_URL` and `ADMIN_TOKEN` set. `HOST` and `PORT` say where it listens, and `HOSTS` lists the names that it answers to.
-
-It migrates the database when it starts. After that, a build from when captains could withdraw breakdowns won't start on it, but one that's already running goes on, so stop those first.
+If it doesn't start, server.log says why. `kill $!` stops it.
 
 ## An example
 
-This uses curl and jq. Staff enter a contract, its closed season and its people:
+Run this in the same shell, with curl 7.82 or later and jq. First, staff enter a contract, its closed season and its people.
 
 ```sh
 call() { curl -s "127.0.0.1:8080$3" -X "$2" -H "Authorization: Bearer $1" ${4:+--json "$4"}; }
@@ -28,7 +31,7 @@ job=/contracts/$(call $ADMIN_TOKEN POST /contracts '{
             "port_pay_per_hour": 1200, "port_earns_time": true,
             "weather_pay_per_hour": 0, "weather_earns_time": true}}' | jq .id)
 call $ADMIN_TOKEN POST $job/closed-seasons \
-  '{"name": "Salmon run", "first_day": "2026-04-01", "last_day": "2026-06-30"}'
+  '{"name": "Salmon run", "first_day": "2026-04-01", "last_day": "2026-06-30"}' > /dev/null
 
 hire() {
   id=$(call $ADMIN_TOKEN POST /accounts "{\"name\": \"$1\", \"role\": \"member\"}" | jq .id)
@@ -38,46 +41,67 @@ hire() {
 captain=$(hire Ann captain) engineer=$(hire Bo engineer)
 ```
 
-The dredger waits four hours for a ship, and is broken down for half an hour of that:
+The dredger waits four hours for a ship, and is broken down for half an hour of that. The captain logs both, the engineer accepts them, and the captain reads the award in the statement.
 
 ```sh
 ship=$(call $captain POST $job/stoppages '{"kind": "passing_ship",
   "starts_at": "2026-01-10T08:00:00-08:00", "ends_at": "2026-01-10T12:00:00-08:00"}' | jq .id)
 pump=$(call $captain POST $job/stoppages '{"kind": "breakdown", "note": "Pump seal",
   "starts_at": "2026-01-10T09:00:00-08:00", "ends_at": "2026-01-10T09:30:00-08:00"}' | jq .id)
-call $engineer POST $job/stoppages/$ship/accept
-call $engineer POST $job/stoppages/$pump/accept
-call $captain GET $job/statement
+call $engineer POST $job/stoppages/$ship/accept > /dev/null
+call $engineer POST $job/stoppages/$pump/accept > /dev/null
+call $captain GET $job/statement | jq .award
 ```
-
-The statement's `award` is then:
 
 ```json
-{"stopped_minutes": {"port": 210, "contractor": 30, "weather": 0, "total": 240},
- "waiting_pay": 4200.00, "extra_minutes": 210,
- "deadline": "2026-07-01T10:30:00Z", "completion_date": "2026-07-01"}
+{
+  "stopped_minutes": {
+    "port": 210,
+    "contractor": 30,
+    "weather": 0,
+    "total": 240
+  },
+  "waiting_pay": 4200,
+  "extra_minutes": 210,
+  "deadline": "2026-07-01T10:30:00Z",
+  "completion_date": "2026-07-01"
+}
 ```
 
-The engineer certifies January, whose `net` has those 4,200.00. Then another half hour of breakdown comes to light. The engineer accepts whatever is pending, checks the draft, and certifies February:
+The port pays for three and a half hours, and that much extra time moves the deadline past the salmon run. The service writes money with two decimal places, which jq also shows from version 1.7.
+
+The engineer certifies January. A certificate's `net` is what it awards.
 
 ```sh
-call $engineer POST $job/certificates '{"through": "2026-01-31"}'
-winch=$(call $captain POST $job/stoppages '{"kind": "breakdown", "note": "Winch",
-  "starts_at": "2026-01-10T11:00:00-08:00", "ends_at": "2026-01-10T11:30:00-08:00"}' | jq .id)
-call $engineer POST $job/accept-pending "{\"through\": \"2026-02-28\", \"last_id\": $winch}"
-call $engineer GET "$job/draft-certificate?through=2026-02-28" | jq .net
-call $engineer POST $job/certificates '{"through": "2026-02-28"}' | jq '{number, corrections, net}'
+call $engineer POST $job/certificates '{"through": "2026-01-31"}' | jq -c '{number, pay: .net.waiting_pay}'
 ```
 
-Certificate 1 stays as it was. February had no stoppages, so certificate 2 just takes back what that half hour earned:
+```json
+{"number":1,"pay":4200}
+```
+
+Then another half hour of breakdown comes to light. The engineer accepts whatever is pending, and checks the `net` in February's draft.
+
+```sh
+winch=$(call $captain POST $job/stoppages '{"kind": "breakdown", "note": "Winch",
+  "starts_at": "2026-01-10T11:00:00-08:00", "ends_at": "2026-01-10T11:30:00-08:00"}' | jq .id)
+call $engineer POST $job/accept-pending "{\"through\": \"2026-02-28\", \"last_id\": $winch}" > /dev/null
+call $engineer GET "$job/draft-certificate?through=2026-02-28" | jq -c '.net | {waiting_pay, extra_minutes}'
+```
 
 ```json
-{"number": 2,
- "corrections": [{"number": 1,
-   "stopped_minutes": {"port": -30, "contractor": 30, "weather": 0, "total": 0},
-   "waiting_pay": -600.00, "extra_minutes": -30}],
- "net": {"stopped_minutes": {"port": -30, "contractor": 30, "weather": 0, "total": 0},
-   "waiting_pay": -600.00, "extra_minutes": -30}}
+{"waiting_pay":-600,"extra_minutes":-30}
+```
+
+Certificate 1 stays as it was. February had no stoppages, so certificate 2 just takes back what that half hour earned, as a correction to certificate 1.
+
+```sh
+call $engineer POST $job/certificates '{"through": "2026-02-28"}' |
+  jq -c '{number, pay: .net.waiting_pay, corrections: [.corrections[] | {number, waiting_pay}]}'
+```
+
+```json
+{"number":2,"pay":-600,"corrections":[{"number":1,"waiting_pay":-600}]}
 ```
 
 ## Routes
@@ -126,7 +150,7 @@ Nobody accepts a stoppage that they logged. So if the engineer used to be a capt
 
 `through` may be a day that's already certified, or one that hasn't ended. One that's missing, isn't a date or is before `starts_on` gets 400, as does a `last_id` that isn't a whole number.
 
-Accepting 3,000 takes about a second, and a full contract's 50,000 about 15. Other writes may have to wait meanwhile.
+Accepting 3,000 takes about a second. A full contract's 50,000 take about 15 s only while nobody else writes: about that many have taken 13 to 21 s alone, and 94 s with a captain logging. Other writes may have to wait meanwhile, and a request that keeps conflicting with them can get 503.
 
 ## Correcting a stoppage
 
@@ -245,3 +269,9 @@ Each statement also checks that the contract has terms and that its minutes and 
 - **Upgrading.** The server is started on rows such as an older build wrote.
 - **Quotas.** A script fills a contract to each one through the built program, with callers racing for the last places. Another accepts a full contract's stoppages in one request, and 12,000 while others log and dispute.
 - **That misleading statistics don't slow `accept-pending`.** A script accepts 30,000 with and without a stoppage that was argued over, and compares how much the database read. The rows that its rules read are also counted after drawn histories.
+
+## In production
+
+Run the program by itself, with `DATABASE_URL` set and an `ADMIN_TOKEN` of at least 16 bytes. `HOST` and `PORT` say where it listens, and `HOSTS` lists the names that it answers to. It migrates the database when it starts.
+
+If you're upgrading from a build that let captains withdraw breakdowns, stop every copy of that first. It won't start on a migrated database, but one that's already running goes on.
