@@ -197,78 +197,30 @@ A `through` that's before `starts_on`, or hasn't ended at the port, gets 400. Ot
 
 ## What's checked
 
-### Proved
+The arithmetic is proved, for any stoppages, terms and closed seasons. What's saved, and who may call, isn't proved. The numbers below are those of the rules in NOTES.md, and what the database refuses is checked at each commit, from any route or program.
 
-These hold for any stoppages, terms and closed seasons.
+1. **Each stopped minute has one cause.** It's proved that every minute of an accepted stoppage is in exactly one line, and that its cause and what it earns follow the terms then in force. The award is proved to be the sum of those minutes, with pay within half a cent.
+2. **A breakdown earns no pay.** It's proved that no line earns pay during a breakdown that hasn't been withdrawn. That captains can't get one paid is only tested, by having them send every route that writes.
+3. **Extra time skips closed seasons.** It's proved that nothing is earned in a closed season, and that each deadline leaves exactly its extra minutes of digging time.
+4. **Disputed and pending stoppages are shown apart.** It's proved that they earn nothing, that a statement lists just their ids, and that accepting them all gives exactly their `if_accepted`.
+5. **Each side does only its own job.** This is only tested, by trying every route as each kind of caller. The database also refuses to let anyone accept or dispute a stoppage that they logged, or withdraw a breakdown that they logged.
+6. **Nothing is rewritten.** The database refuses to change or delete a contract, its terms, a stoppage, a decision, a closed season or a certificate, except to cancel a season or to give a stoppage the status of its last decision. It also refuses a decision that can't follow the last one. The table of allowed decisions is proved never to bring back a withdrawn stoppage, but that the routes follow it is only tested.
+7. **Outsiders see and change nothing.** This is only tested. Outsiders, and people who have left, try every route, and an outsider's replies are compared when a contract's record differs.
+8. **Nothing is paid twice or lost.** It's proved of the arithmetic that a certificate's `net` and the earlier ones add up exactly to its `to_date`, and that its `period` and its corrections follow from what their minutes are worth. The database refuses a certificate whose number or first day doesn't follow the last. Engineers who issue at once are only tested.
+9. **Captains can't raise a draft's `net`.** This is proved of the arithmetic, and only tested through the routes.
+10. **`accept-pending` overturns and doubles nothing.** This is only tested, against a slow model and in races with other decisions.
+11. **A replaced token is of no use.** This is only tested, on every route that writes and with slow requests at drawn times. The database also refuses to store a token for account 1.
+12. **A write ignores nothing.** This is only tested, on every route that writes.
 
-In a statement:
+The proofs leave out the code around the arithmetic. Those parts are only tested, mostly by comparing drawn contracts with a model that goes minute by minute, around eight kinds of change of the clocks:
 
-- Every minute of an accepted stoppage is in exactly one line, and no other minute is in any. Its cause and what it earns follow the terms in force in that minute.
-- The terms in force are those with the latest day that has begun, and of those the last recorded, in whatever order the rows were read.
-- A minute is closed exactly when it's in a season that hasn't been canceled.
-- No line earns pay during a breakdown that hasn't been withdrawn, or earns anything in a closed season or for the contractor's own minutes.
-- The award and both `if_accepted` figures are the sum of what each minute is worth, with pay within half a cent of the exact sum. The award is also the sum of the lines.
-- Each deadline leaves exactly its extra minutes of digging time, and is no later than that takes. With no extra minutes it stays at the end of `due_on`, even in a closed season.
-- If all the disputed stoppages are accepted and nothing else changes, the award becomes exactly their `if_accepted`. The same goes for the pending ones.
-- The disputed and the pending lists have the ids of exactly the stoppages with that status.
-- `certified` is the sum of the certificates' nets, and with `uncertified` it adds up to the award.
+- The proofs don't cover reading the rows, turning their times into minutes, handing those to the proved code, or writing the JSON.
+- They don't say when the port's days begin and end, which cause each kind of stoppage belongs to, or which minute `completion_date` is taken from. Nor do they cover a line's `overlaps`, or anything about a listed stoppage but its id.
+- For a certificate, they don't cover where its days end, when the work was first due, what the earlier ones covered and billed, its `rounding`, or copying its figures and lists into the reply.
 
-In the arithmetic behind a certificate:
+Retries, upgrades, the quotas, the database's query plans and the example above are only tested too. A statement isn't proved always to be returned: it checks that the contract has terms and that its sums are in range, and fails with 500 if not. The database's rules trust the ids, so SQL that's written by hand could still renumber a pending stoppage or a season that it cancels, or add a decision ahead of earlier ones.
 
-- `to_date` and both `if_accepted` figures are the sum of what each minute before the certificate's end is worth, with deadlines as above.
-- If its disputed stoppages are accepted and nothing else changes, `to_date` becomes exactly their `if_accepted`. The same goes for the pending ones.
-- Its `net` and all the earlier ones add up exactly to its `to_date`, whatever those covered or awarded.
-- If stoppages are logged, and ships or rough water are withdrawn as the table of decisions allows, and nothing else changes, the pay in its `net` doesn't rise and its extra minutes stay the same.
-- Its `period` is what its own minutes are worth.
-- An earlier certificate has a correction exactly when its minutes are now worth more or less than was billed for them. The correction is that difference. Each appears once, in order.
-
-In the table of allowed decisions:
-
-- A withdrawn stoppage never comes back.
-- An accepted stoppage or a pending breakdown has to be disputed before it can be withdrawn.
-
-**Where the proofs stop.** They don't cover:
-
-- reading the rows, turning a stoppage's times into minutes, handing those on to the proved code, or writing the JSON
-- when each of the port's days begins and ends, or which cause each kind of stoppage belongs to
-- which minute `completion_date` is taken from, though a minute's date is proved to be the last day that has begun
-- a line's `overlaps`, or anything about a listed stoppage but its id
-- what goes into a certificate's arithmetic: where its days end, when the work was first due, and what the earlier ones covered and billed
-- a certificate's `rounding`, or copying its figures and its lists of stoppages into the reply
-- whether the routes follow the table of decisions, or anything about `accept-pending`, which doesn't use that table
-- whether a statement is always returned, what's saved, or who may call
-
-### Checked at run time
-
-The database refuses a commit, from any route or program, that would:
-
-- rewrite or delete a contract, its terms, a stoppage or a decision, or a closed season other than by canceling it
-- leave a stoppage's status different from its last decision, or bring back a withdrawn one
-- save a decision that can't follow the last one, such as withdrawing an accepted stoppage or a pending breakdown
-- have someone accept or dispute a stoppage that they logged, or withdraw a breakdown that they logged
-- leave a contract without terms from its first day
-- store a token for account 1
-- change or delete a certificate, or add one whose number or first day doesn't follow the last
-
-These rules trust the ids. SQL that's written by hand can still renumber a pending stoppage or a season that it cancels, or add a decision ahead of earlier ones. No route does.
-
-Each statement also checks that the contract has terms and that its minutes and sums are in range, and fails with 500 if not.
-
-### Only tested
-
-- **Reading the rows, the port's days, and the JSON,** with all else that the proofs leave out of a statement. Drawn contracts go in through the routes, around eight kinds of change of the clocks, and their lines, lists and awards are compared with a model that goes minute by minute. The start of a day is also tried at every change of the clocks in every zone, from 2000 to 2039.
-- **Whole certificates,** including `rounding` and what's carried from one to the next. The same drawn contracts are certified in drawn runs of days, with late decisions, amendments and seasons in between, and compared with that model.
-- **Which stoppages `accept-pending` takes,** and that each gets one decision while no other changes. The same drawn contracts are accepted a day at a time, with stoppages on both sides of each midnight and a drawn `last_id`, and compared with that model. Refused requests are checked to leave every stoppage and decision as it was.
-- **Who may call each route,** including that only captains log, and only engineers accept, dispute, withdraw a breakdown and issue a certificate. Every route is tried by outsiders, by each side and by someone who has left. Another test finds no difference in an outsider's replies when a contract's stoppages, decisions, terms and seasons differ. Ids do give away how many rows other contracts have (NOTES.md).
-- **That captains can't get a logged breakdown paid.** They send every route that writes, in drawn orders, and the pay is checked. Everyone who mustn't withdraw a stoppage tries to, for every kind and status.
-- **Certifying a month.** An engineer follows the five steps above while captains log and withdraw drawn stoppages, and no more is certified than they saw.
-- **Shutting someone out.** A member of staff adds accounts and takes tokens in drawn orders, and none of those tokens works after the three steps above. They also send slow requests, at drawn times, while steps 2 and 3 are under way. Every route that writes has its token replaced while its body is arriving, and while it waits in the database.
-- **That a valid request is accepted.** Every decision is tried on every kind and status, and generated runs of requests look for a 500.
-- **That a write ignores nothing.** Every route that writes is sent URLs and bodies with something that it has no use for, by someone who may use it and by those who may not.
-- **Retries and races.** Every route that writes is sent twice under one key. A stoppage, a decision, an amendment, a closed season, a certificate and a contract are each saved once when a reply is lost, and a late retry doesn't undo what came after it. Decisions race with each other and with a change of post, and engineers race to issue certificates. `accept-pending` is retried too, and races with itself, a dispute, a withdrawal and a single acceptance, to see that it overturns and doubles none of them.
-- **Upgrading.** The server is started on rows such as an older build wrote.
-- **Quotas.** A script fills a contract to each one through the built program, with callers racing for the last places. Another accepts a full contract's stoppages in one request, and 12,000 while others log and dispute.
-- **That misleading statistics don't slow `accept-pending`.** A script accepts 30,000 with and without a stoppage that was argued over, and compares how much the database read. The rows that its rules read are also counted after drawn histories.
+To run all the checks, use `stet prove --thorough` and then `stet test --thorough --scripts`.
 
 ## In production
 
