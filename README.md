@@ -197,7 +197,7 @@ A `through` that's before `starts_on`, or hasn't ended at the port, gets 400. Ot
 
 ## What's checked
 
-The arithmetic is proved, for any stoppages, terms and closed seasons. What's saved, and who may call, isn't proved. The numbers below are those of the rules in NOTES.md, and what the database refuses is checked at each commit, from any route or program.
+Most of the arithmetic is proved, for any stoppages, terms and closed seasons. What's saved, and who may call, isn't proved. The numbers below are those of the rules in NOTES.md, and what the database refuses is checked at each commit, from any route or program.
 
 1. **Each stopped minute has one cause.** It's proved that every minute of an accepted stoppage is in exactly one line, and that its cause and what it earns follow the terms then in force. The award is proved to be the sum of those minutes, with pay within half a cent.
 2. **A breakdown earns no pay.** It's proved that no line earns pay during a breakdown that hasn't been withdrawn. That captains can't get one paid is only tested, by having them send every route that writes.
